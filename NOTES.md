@@ -1,0 +1,18 @@
+# Notes
+
+## Open questions
+- **Do a reviewer's dates limit all approving?** The spec says "still authorized", so here they do: nobody approves anything on a day outside their dates. On the day of publishing, only the approvers of warnings are looked at again.
+- **Whose day is "that day"?** It is the day in UTC.
+- **Is a fragment inside a warning a warning too?** Here it is one only if it is marked itself. So changing it needs an approval, but not a new approval of the warning around it. Mark such fragments as warnings.
+- **What if a fragment's newest revision is unapproved and an older one is approved?** Publishing is refused. Falling back would quietly print a warning that someone has since corrected.
+- **Which manuals "still carry" an older revision?** Those whose latest publication has it, counted from when the newer revision is saved, approved or not. Superseded publications are listed on request.
+- **Is an administrator trusted?** Yes. They issue every token, so they could act as anyone, or give one person two accounts. "Nobody approves a revision they wrote" goes by account, and by who saved that revision.
+
+## Rules that always hold
+1. A publication reads the same forever, and so does each revision that it lists.
+2. Nobody approves a revision that they wrote, whatever roles they hold.
+3. Nothing unapproved is published, however deeply it is nested.
+4. No safety warning is published without an approval from someone who is authorized that day.
+5. No manual is published if one of its fragments includes itself through any chain. A refusal names the fragments at fault.
+6. When a warning changes, every published manual that still carries an older revision is found.
+7. Only writers write, only reviewers approve, and only administrators publish or change who may do what.
