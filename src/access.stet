@@ -1,0 +1,70 @@
+// Who is calling, and which tables they may change. The whole team may read everything, but a
+// statement can only write to a table that it got here, in exchange for a caller with the right
+// role.
+
+import error
+import json { Json }
+import keys
+import sql { Row }
+import server/auth
+import server/db { Tx }
+import server/http { SignedIn }
+import server/row
+import server/row_ids { Id }
+import server/tables
+import server/verbs
+
+// ## Callers
+
+// An account holds any number of these, and none implies another.
+pub type Role = writer | reviewer | admin
+pub Role is Json
+pub Role is Row
+
+// The first migration adds this administrator, who signs in with ADMIN_TOKEN.
+pub const first_admin_id = 1
+
+// Roles have no ranks, so every caller gets this one, and `admit` reads their roles.
+const no_rank = 0
+
+pub fn sign_in(request: http.SignInRequest, admin_token: keys.Key) -> auth.SignIn<Text> {
+  proof = auth.verify_key("ADMIN_TOKEN", request.bearer(), admin_token) catch e {
+    return auth.key_unavailable(e)
+  }
+
+  auth.by_proof_lookup(proof, _ => :found("{first_admin_id}", no_rank))
+}
+
+// Returns the caller's account id, or fails with 403. It reads the roles in the request's own
+// transaction, so one that has been taken away can't be used.
+fn id_if_holding(caller: SignedIn<Text>, edit tx: Tx, role: Role) -> Int {
+  id = caller.id.to_int() else panic("sign_in only returns account ids")
+  roles = row.required(tx.one<List<Role>>("select roles from {accounts()} where id = {id}"))
+  if not roles.has(role) {
+    fail error.forbidden("this needs the {role} role", code: "wrong_role")
+  }
+
+  id
+}
+
+pub check Admin { pub readonly id: Int }
+
+pub Admin is verbs.Caller<Text> {
+  checks = ["admin"]
+  fn admit(take by: SignedIn<Text>, _given: (), edit tx: Tx) -> Admin {
+    Admin { id: id_if_holding(by, edit tx, :admin) }
+  }
+}
+
+// ## Tables
+
+pub type Accounts {}
+Accounts is tables.Shared { name = "account" }
+
+pub Accounts is row_ids.Table {
+  Key = Int
+  fn column() -> row_ids.Column { Accounts.whole().ids_in("id") }
+}
+
+pub fn accounts() -> sql.Rows<Accounts> { Accounts.rows().read_only() }
+pub fn edit_accounts(_: Admin) -> sql.Writable<Accounts, sql.Everyone> { Accounts.rows() }
