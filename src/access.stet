@@ -27,12 +27,22 @@ pub const first_admin_id = 1
 // Roles have no ranks, so every caller gets this one, and `admit` reads their roles.
 const no_rank = 0
 
+data TokenOwner is Row { id: Int }
+
+// The first administrator's token is a setting. Every other is stored, as its hash.
 pub fn sign_in(request: http.SignInRequest, admin_token: keys.Key) -> auth.SignIn<Text> {
   proof = auth.verify_key("ADMIN_TOKEN", request.bearer(), admin_token) catch e {
     return auth.key_unavailable(e)
   }
 
-  auth.by_proof_lookup(proof, _ => :found("{first_admin_id}", no_rank))
+  if proof is not none {
+    return auth.by_proof_lookup(proof, _ => :found("{first_admin_id}", no_rank))
+  }
+
+  auth.by_hash(request.bearer(), hash => {
+    owner = Accounts.whole().find_by_token<TokenOwner>("token_hash", hash) else return :unknown
+    :found("{owner.id}", no_rank)
+  })
 }
 
 // Returns the caller's account id, or fails with 403. It reads the roles in the request's own

@@ -2,18 +2,32 @@
 import error
 import json { Json }
 import sql { Row }
-import server/db { Tx }
-import server/http { Created }
+import server/auth
+import server/db { Page, Tx }
+import server/http { Created, SignedIn }
+import server/owned
 import server/row_ids { Id }
 import server/verbs { Verbs }
 import ./access { Accounts, Admin, Role }
 
-pub fn add_routes(edit router: http.Router<Text>) { router.change("POST /accounts", add_account) }
+pub fn add_routes(edit router: http.Router<Text>) {
+  router.read("GET /accounts", list_accounts)
+  router.change("POST /accounts", add_account)
+  router.change("PUT /accounts/:id/roles", set_roles)
+
+  // A token is never stored, so a retry can't be sent the same one. It gets a new one.
+  router.change("POST /accounts/:id/token", replace_token, key: :ignored)
+  router.change("DELETE /accounts/:id/token", revoke_token)
+}
 
 type PersonName = Text where 1 <= it.char_count() <= 100
 
 data NewAccount is Json { name: PersonName, roles: Set<Role> }
 data Account is Json, Row { id: Id<Accounts>, name: Text, roles: List<Role> }
+
+fn list_accounts(_: SignedIn<Text>, paging: owned.Wanted<100>) -> Page<Account> {
+  db.page<Account>(access.accounts(), "id", paging.page())
+}
 
 fn add_account(admin: Admin, edit tx: Tx, new: NewAccount) -> Created<Account> {
   added = tx.execute_one<Account>("""
@@ -21,4 +35,37 @@ fn add_account(admin: Admin, edit tx: Tx, new: NewAccount) -> Created<Account> {
     on conflict (name) do nothing returning id, name, roles
     """)
   Created(added else fail error.conflict("an account has that name", code: "name_taken"))
+}
+
+// The first administrator stays as they are, so that the team can't be locked out, and so that
+// nobody writes or approves under a token that operators share.
+fn refuse_first_admin(id: Int) {
+  if id == access.first_admin_id {
+    fail error.conflict("the first administrator can't be changed", code: "first_admin")
+  }
+}
+
+data NewRoles is Json { roles: Set<Role> }
+
+fn set_roles(admin: Admin, edit tx: Tx, id: Int, new: NewRoles) -> Account {
+  refuse_first_admin(id)
+  error.found(tx.execute_one<Account>("""
+    update {access.edit_accounts(admin)} set roles = {new.roles}::text[] where id = {id}
+    returning id, name, roles
+    """))
+}
+
+// The account's last token stops working.
+fn replace_token(admin: Admin, edit tx: Tx, id: Int) -> http.Response {
+  refuse_first_admin(id)
+  token = auth.new_token()
+  tx.must_change(
+    "update {access.edit_accounts(admin)} set token_hash = {token.hash} where id = {id}"
+  )
+  http.json_with_token(201, "token", token)
+}
+
+fn revoke_token(admin: Admin, edit tx: Tx, id: Int) {
+  refuse_first_admin(id)
+  tx.must_change("update {access.edit_accounts(admin)} set token_hash = null where id = {id}")
 }

@@ -1,6 +1,6 @@
 import keys
 import server/scenarios { anonymous }
-import ./team { admin, test_keys, with_server, with_token }
+import ./team { add_person, admin, test_keys, with_server, with_token }
 
 with scenarios
 with Keys, keys.KeyChecks = test_keys()
@@ -16,5 +16,41 @@ test "the administrator adds accounts, each with a name of its own" {
     expect added.body == `{"id":2,"name":"ann","roles":["writer","reviewer"]}`
     expect admin().post("/accounts", ann).text_at("code") == "name_taken"
     expect admin().post("/accounts", `{"name":"bo","roles":["owner"]}`).status() == 400
+  })
+}
+
+test "a token works until it's replaced or revoked" {
+  with_server(() => {
+    ann = add_person("ann", [])
+    expect ann.client.get("/accounts").text_at("items.1.name") == "ann"
+
+    renewed = with_token("ann", admin().post("/accounts/{ann.id}/token", "").text_at("token"))
+    expect ann.client.get("/accounts").status() == 401
+    expect renewed.get("/accounts").status() == 200
+
+    expect admin().delete("/accounts/{ann.id}/token").status() == 204
+    expect renewed.get("/accounts").status() == 401
+    expect admin().post("/accounts/99/token", "").status() == 404
+  })
+}
+
+test "a role counts from when it's given until it's taken away" {
+  with_server(() => {
+    ann = add_person("ann", [:writer, :reviewer])
+    expect ann.client.put("/accounts/{ann.id}/roles", `{"roles":["admin"]}`).status() == 403
+
+    team.set_roles(ann, [:admin])
+    expect ann.client.post("/accounts", `{"name":"bo","roles":[]}`).status() == 201
+
+    team.set_roles(ann, [])
+    expect ann.client.post("/accounts", `{"name":"cy","roles":[]}`).text_at("code") == "wrong_role"
+  })
+}
+
+test "the first administrator can't be changed" {
+  with_server(() => {
+    expect admin().put("/accounts/1/roles", `{"roles":["writer"]}`).text_at("code") == "first_admin"
+    expect admin().post("/accounts/1/token", "").text_at("code") == "first_admin"
+    expect admin().delete("/accounts/1/token").text_at("code") == "first_admin"
   })
 }

@@ -1,9 +1,11 @@
 // Helpers for scenes, which run the real server beside an empty database, on a simulated network
 // and clock. The clock starts on 2027-03-01, just after 09:00 UTC.
+import json
 import keys { FakeKeys }
 import server/db { Schema }
 import server/scenarios { TestClient, as_user }
 import server/test_db
+import ./access { Role }
 import ./database
 import ./main
 
@@ -21,3 +23,16 @@ pub fn with_token(name: Str, token: Str) -> TestClient {
 }
 
 pub fn admin() -> TestClient { with_token("admin", admin_token) }
+
+pub data Person { id: Int, client: TestClient }
+
+pub fn add_person(name: Str, roles: [Role]) -> Person {
+  body = json.object().put("name", name).put("roles", roles).finish()
+  id = admin().post("/accounts", body).int_at("id")
+  Person { id, client: with_token(name, admin().post("/accounts/{id}/token", "").text_at("token")) }
+}
+
+pub fn set_roles(person: Person, roles: [Role]) {
+  body = json.object().put("roles", roles).finish()
+  expect admin().put("/accounts/{person.id}/roles", body).status() == 200
+}
