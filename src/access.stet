@@ -57,6 +57,15 @@ fn id_if_holding(caller: SignedIn<Text>, edit tx: Tx, role: Role) -> Int {
   id
 }
 
+pub check Writer { pub readonly id: Int }
+
+pub Writer is verbs.Caller<Text> {
+  checks = ["writer"]
+  fn admit(take by: SignedIn<Text>, _given: (), edit tx: Tx) -> Writer {
+    Writer { id: id_if_holding(by, edit tx, :writer) }
+  }
+}
+
 pub check Admin { pub readonly id: Int }
 
 pub Admin is verbs.Caller<Text> {
@@ -78,3 +87,20 @@ pub Accounts is row_ids.Table {
 
 pub fn accounts() -> sql.Rows<Accounts> { Accounts.rows().read_only() }
 pub fn edit_accounts(_: Admin) -> sql.Writable<Accounts, sql.Everyone> { Accounts.rows() }
+
+pub type Fragments {}
+Fragments is tables.Shared { name = "fragment" }
+
+pub fn fragments() -> sql.Rows<Fragments> { Fragments.rows().read_only() }
+pub fn edit_fragments(_: Writer) -> sql.Writable<Fragments, sql.Everyone> { Fragments.rows() }
+
+pub type Revisions {}
+Revisions is tables.Shared { name = "revision" }
+
+pub Revisions is row_ids.Table {
+  Key = Int
+  fn column() -> row_ids.Column { Revisions.whole().ids_in("id") }
+}
+
+pub fn revisions() -> sql.Rows<Revisions> { Revisions.rows().read_only() }
+pub fn edit_revisions(_: Writer) -> sql.Writable<Revisions, sql.Everyone> { Revisions.rows() }

@@ -1,5 +1,6 @@
 // The tables, and the rules that the database keeps whichever route or program writes to it.
 import server/db
+import server/db_rules
 import server/idempotency_sql
 
 pub type Migrations {}
@@ -21,5 +22,25 @@ pub Migrations is db.Schema {
         insert into account (name, roles) values ('admin', array['admin'])
         """,
     ),
+    db.step(
+      "create_fragment_and_revision",
+      """
+        create table fragment (
+          name text primary key,
+          latest bigint not null);
+        create table revision (
+          id bigserial primary key,
+          fragment text not null references fragment,
+          number bigint not null,
+          is_warning boolean not null,
+          author_id bigint not null references account,
+          saved_at timestamptz not null default now(),
+          includes text[] not null,
+          text text not null,
+          unique (fragment, number))
+        """,
+    ),
+    db_rules.on_update("revision_is_final", "revision", "false"),
+    db_rules.on_delete("revision_is_kept", "revision", "false"),
   ]
 }

@@ -2,6 +2,7 @@
 // and clock. The clock starts on 2027-03-01, just after 09:00 UTC.
 import json
 import keys { FakeKeys }
+import sql
 import server/db { Schema }
 import server/scenarios { TestClient, as_user }
 import server/test_db
@@ -35,4 +36,23 @@ pub fn add_person(name: Str, roles: [Role]) -> Person {
 pub fn set_roles(person: Person, roles: [Role]) {
   body = json.object().put("roles", roles).finish()
   expect admin().put("/accounts/{person.id}/roles", body).status() == 200
+}
+
+pub fn write_fragment(writer: Person, name: Str, text: Str, is_warning: Bool = false) {
+  body = json.object().put("name", name).put("is_warning", is_warning).put("text", text).finish()
+  expect writer.client.post("/fragments", body).status() == 201
+}
+
+pub fn revise(writer: Person, name: Str, text: Str) {
+  body = json.object().put("text", text).finish()
+  expect writer.client.post("/fragments/{name}/revisions", body).status() == 201
+}
+
+// Whether this rule of the database's refuses a statement that goes round the routes.
+pub fn breaks_rule(rule: Str, statement: sql.Statement) -> Bool {
+  with db.Pool = db.new_pool(), db.Db = test_db.of_scene() {
+    _ = db.execute(statement) catch e { return e.operator_message().contains(rule) }
+  }
+
+  false
 }

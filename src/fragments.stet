@@ -1,0 +1,143 @@
+// Writers add fragments and save revisions of them. A revision never changes once it's saved.
+import error
+import json { Json }
+import sql { Row }
+import server/db { Page, Tx }
+import server/http { Created, SignedIn }
+import server/owned
+import server/row
+import server/row_ids { Id }
+import server/verbs { Verbs }
+import ./access { Revisions, Writer }
+import ./syntax { Name }
+
+const max_text_bytes = 200_000
+
+pub fn add_routes(edit router: http.Router<Text>) {
+  router.read("GET /fragments", list_fragments)
+  router.read("GET /fragments/:name", show_latest)
+  router.query("GET /fragments/:name/revisions", list_revisions)
+  router.read("GET /fragments/:name/revisions/:number", show_revision)
+
+  // JSON may take six bytes to escape one.
+  router.with(http.Options { max_body: 6 * max_text_bytes + 1000 }, group => {
+    group.change("POST /fragments", add_fragment)
+    group.change("POST /fragments/:name/revisions", add_revision)
+  })
+}
+
+pub data Revision is Json, Row {
+  id: Id<Revisions>,
+  fragment: Text,
+  number: Int,
+  is_warning: Bool,
+  author_id: Int,
+  saved_at: Moment,
+  includes: List<Text>,
+  text: Text,
+}
+
+// ## Reading
+
+// A list leaves out the texts, which may be long.
+data Summary is Json, Row {
+  fragment: Text,
+  number: Int,
+  is_warning: Bool,
+  author_id: Int,
+  saved_at: Moment,
+}
+
+fn list_fragments(_: SignedIn<Text>, paging: owned.Wanted<100>) -> Page<Summary> {
+  db.page<Summary>(latest_revisions(), "fragment", paging.page())
+}
+
+fn show_latest(_: SignedIn<Text>, name: Name) -> Revision {
+  error.found(db.one<Revision>("select * from {latest_revisions()} where fragment = {name}"))
+}
+
+fn latest_revisions() -> sql.Rows<Revisions> {
+  access.revisions()
+    .where("(fragment, number) in (select f.name, f.latest from {access.fragments()} f)")
+}
+
+// Returns the number of the fragment's latest revision, or fails with 404.
+pub fn latest_number(edit tx: Tx, name: Name) -> Int {
+  error.found(tx.one<Int>("select latest from {access.fragments()} where name = {name}"))
+}
+
+fn list_revisions(
+  _: SignedIn<Text>,
+  edit tx: Tx,
+  name: Name,
+  paging: owned.Wanted<100>,
+) -> Page<Summary> {
+  _ = latest_number(edit tx, name)
+  tx.page<Summary>(access.revisions().where("fragment = {name}"), "number", paging.page())
+}
+
+fn show_revision(_: SignedIn<Text>, name: Name, number: Int) -> Revision {
+  error.found(
+    db.one<Revision>(
+      "select * from {access.revisions()} where fragment = {name} and number = {number}"
+    )
+  )
+}
+
+// ## Writing
+
+type FragmentText = Text where 1 <= it.size <= max_text_bytes
+
+data NewFragment is Json { name: Name, is_warning: Bool, text: FragmentText }
+
+fn add_fragment(writer: Writer, edit tx: Tx, new: NewFragment) -> Created<Revision> {
+  number = tx.execute_one<Int>("""
+    insert into {access.edit_fragments(writer)} (name, latest) values ({new.name}, 1)
+    on conflict (name) do nothing returning latest
+    """)
+    else fail error.conflict("a fragment has that name", code: "name_taken")
+
+  Created(save(writer, edit tx, new.name, number, new.is_warning, new.text))
+}
+
+// Without `is_warning`, the fragment stays as it was.
+data NewRevision is Json { is_warning: Bool? = none, text: FragmentText }
+
+fn add_revision(writer: Writer, edit tx: Tx, name: Name, new: NewRevision) -> Created<Revision> {
+  number = error.found(tx.execute_one<Int>("""
+    update {access.edit_fragments(writer)} set latest = latest + 1 where name = {name} returning latest
+    """))
+  was_warning = row.required(
+    tx.one<Bool>(
+      "select is_warning from {access.revisions()} where fragment = {name} and number = {number - 1}"
+    )
+  )
+
+  // Otherwise a writer could get round the stricter rule for warnings by clearing the mark.
+  is_warning = new.is_warning else was_warning
+  if was_warning and not is_warning {
+    fail error.conflict("a safety warning can't be unmarked", code: "stays_a_warning")
+  }
+
+  Created(save(writer, edit tx, name, number, is_warning, new.text))
+}
+
+// What it includes needn't exist yet, and may lead back to it. Publishing checks both.
+fn save(
+  writer: Writer,
+  edit tx: Tx,
+  name: Name,
+  number: Int,
+  is_warning: Bool,
+  text: Str,
+) -> Revision {
+  source = syntax.parse(text) catch malformed {
+    fail error.bad_request("line {malformed.line} has a malformed inclusion", code: "bad_inclusion")
+  }
+
+  row.required(tx.execute_one<Revision>("""
+    insert into {access.edit_revisions(writer)} (fragment, number, is_warning, author_id, includes, text)
+    values ({name}, {number}, {is_warning}, {writer.id}, {source.includes}::text[], {text})
+    returning *
+    """))
+}

@@ -1,0 +1,75 @@
+import keys
+import tasks
+import server/scenarios
+import ./team { write_fragment, add_person, admin, breaks_rule, revise, test_keys, with_server }
+
+with scenarios
+with Keys, keys.KeyChecks = test_keys()
+
+test "a writer saves revisions, and the earlier ones stay as they were" {
+  with_server(() => {
+    (ann, bo) = (add_person("ann", [:writer]), add_person("bo", [:writer]))
+    write_fragment(ann, "intro", "Hello.")
+    revise(bo, "intro", `Hello. {{hot}}`)
+
+    first = admin().get("/fragments/intro/revisions/1")
+    expect first.text_at("text") == "Hello." and first.int_at("author_id") == ann.id
+    latest = admin().get("/fragments/intro")
+    expect latest.int_at("number") == 2 and latest.int_at("author_id") == bo.id
+    expect latest.json_at("includes") == `["hot"]`
+
+    expect admin().get("/fragments/intro/revisions").int_at("items.size") == 2
+    listed = admin().get("/fragments")
+    expect listed.int_at("items.size") == 1 and listed.int_at("items.0.number") == 2
+    for path in ["other", "other/revisions", "intro/revisions/3"] {
+      expect admin().get("/fragments/{path}").status() == 404
+    }
+
+    expect breaks_rule("revision_is_final", "update revision set text = 'Goodbye.'")
+    expect breaks_rule("revision_is_kept", "delete from revision where number = 1")
+  })
+}
+
+test "a bad revision is refused, and uses up no number" {
+  with_server(() => {
+    ann = add_person("ann", [:writer])
+    write_fragment(ann, "intro", "Hello.")
+
+    again = `{"name":"intro","is_warning":false,"text":"Hi."}`
+    expect ann.client.post("/fragments", again).text_at("code") == "name_taken"
+    expect ann.client.post("/fragments", again.replace("intro", "In tro")).status() == 400
+    expect ann.client.post("/fragments/other/revisions", `{"text":"Hi."}`).status() == 404
+    expect admin().post("/fragments/intro/revisions", `{"text":"Hi."}`).status() == 403
+    for text in ["", `{{hot}`, `\u0000`, "x".repeat(max_text_bytes + 1)] {
+      expect ann.client.post("/fragments/intro/revisions", `{"text":"` + text + `"}`).status()
+        == 400
+    }
+
+    expect admin().get("/fragments/intro").int_at("number") == 1
+  })
+}
+
+test "a fragment can become a warning, and then stays one" {
+  with_server(() => {
+    ann = add_person("ann", [:writer])
+    write_fragment(ann, "hot", "Warm.")
+    path = "/fragments/hot/revisions"
+    expect ann.client.post(path, `{"text":"Hot!","is_warning":true}`).json_at("is_warning")
+      == "true"
+    expect ann.client.post(path, `{"text":"Very hot!"}`).json_at("is_warning") == "true"
+    unmarked = ann.client.post(path, `{"text":"Fine.","is_warning":false}`)
+    expect unmarked.text_at("code") == "stays_a_warning"
+  })
+}
+
+test "writers who save at once each get a number of their own" {
+  with_server(() => {
+    writers = ["ann", "bo", "cy"].map(name => add_person(name, [:writer]))
+    write_fragment(writers[0], "intro", "Hello.")
+    numbers = tasks.map_index(3, i => {
+      writers[i].client.post("/fragments/intro/revisions", `{"text":"Hi."}`).int_at("number")
+    })
+
+    expect numbers.sorted() == [2, 3, 4]
+  })
+}
