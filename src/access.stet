@@ -88,6 +88,12 @@ pub Accounts is row_ids.Table {
 pub fn accounts() -> sql.Rows<Accounts> { Accounts.rows().read_only() }
 pub fn edit_accounts(_: Admin) -> sql.Writable<Accounts, sql.Everyone> { Accounts.rows() }
 
+pub type Periods {}
+Periods is tables.Shared { name = "authorized_period" }
+
+pub fn periods() -> sql.Rows<Periods> { Periods.rows().read_only() }
+pub fn edit_periods(_: Admin) -> sql.Writable<Periods, sql.Everyone> { Periods.rows() }
+
 pub type Fragments {}
 Fragments is tables.Shared { name = "fragment" }
 

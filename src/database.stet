@@ -42,5 +42,17 @@ pub Migrations is db.Schema {
     ),
     db_rules.on_update("revision_is_final", "revision", "false"),
     db_rules.on_delete("revision_is_kept", "revision", "false"),
+    db.step(
+      "create_authorized_period",
+      """
+        create table authorized_period (
+          id bigserial primary key,
+          reviewer_id bigint not null references account,
+          first_day date not null,
+          last_day date not null,
+          check (first_day <= last_day));
+        create index period_by_reviewer on authorized_period (reviewer_id)
+        """,
+    ),
   ]
 }

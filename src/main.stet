@@ -11,11 +11,13 @@ import server/http
 import ./access
 import ./accounts
 import ./database
+import ./authorizations
 import ./fragments
 
 fn add_routes(edit router: http.Router<Text>) {
   accounts.add_routes(edit router)
   fragments.add_routes(edit router)
+  authorizations.add_routes(edit router)
   router.health("/healthz", () => true)
 }
 

@@ -38,6 +38,11 @@ pub fn set_roles(person: Person, roles: [Role]) {
   expect admin().put("/accounts/{person.id}/roles", body).status() == 200
 }
 
+pub fn authorize(reviewer: Person, first_day: Str, last_day: Str) {
+  body = "\{\"periods\":[\{\"first_day\":\"{first_day}\",\"last_day\":\"{last_day}\"}]}"
+  expect admin().put("/accounts/{reviewer.id}/authorization", body).status() == 204
+}
+
 pub fn write_fragment(writer: Person, name: Str, text: Str, is_warning: Bool = false) {
   body = json.object().put("name", name).put("is_warning", is_warning).put("text", text).finish()
   expect writer.client.post("/fragments", body).status() == 201

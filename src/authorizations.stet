@@ -1,0 +1,44 @@
+// Administrators record the dates that each reviewer is authorized for.
+import error
+import json { Json }
+import sql { Row }
+import server/db { Tx }
+import server/http { SignedIn }
+import server/verbs { Verbs }
+import ./access { Admin, Role }
+import ./roster { Period, Roster }
+
+pub fn add_routes(edit router: http.Router<Text>) {
+  router.query("GET /accounts/:id/authorization", show_authorization)
+  router.change("PUT /accounts/:id/authorization", set_authorization)
+}
+
+data Authorization is Json { periods: List<Period> }
+
+fn require_account(edit tx: Tx, id: Int) {
+  _ = error.found(tx.one<Int>("select id from {access.accounts()} where id = {id}"))
+}
+
+fn show_authorization(_: SignedIn<Text>, edit tx: Tx, id: Int) -> Authorization {
+  require_account(edit tx, id)
+  periods = tx.all<Period>("""
+    select first_day, last_day from {access.periods()} where reviewer_id = {id}
+    order by first_day, last_day
+    """)
+  Authorization { periods }
+}
+
+data PeriodRow is Row { reviewer_id: Int, period: Period }
+
+// Replaces all of the account's periods, so that one call can extend, shorten or withdraw them.
+fn set_authorization(admin: Admin, edit tx: Tx, id: Int, new: Authorization) {
+  require_account(edit tx, id)
+  for period in new.periods {
+    error.check(period.first_day <= period.last_day, "a period can't end before it begins")
+    error.check(period.first_day.year >= 1, "there's no year 0")
+  }
+
+  periods = access.edit_periods(admin)
+  tx.execute("delete from {periods} where reviewer_id = {id}")
+  _ = tx.insert_all(periods, new.periods.map(period => PeriodRow { reviewer_id: id, period }))
+}
