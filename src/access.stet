@@ -66,6 +66,15 @@ pub Writer is verbs.Caller<Text> {
   }
 }
 
+pub check Reviewer { pub readonly id: Int }
+
+pub Reviewer is verbs.Caller<Text> {
+  checks = ["reviewer"]
+  fn admit(take by: SignedIn<Text>, _given: (), edit tx: Tx) -> Reviewer {
+    Reviewer { id: id_if_holding(by, edit tx, :reviewer) }
+  }
+}
+
 pub check Admin { pub readonly id: Int }
 
 pub Admin is verbs.Caller<Text> {
@@ -110,3 +119,9 @@ pub Revisions is row_ids.Table {
 
 pub fn revisions() -> sql.Rows<Revisions> { Revisions.rows().read_only() }
 pub fn edit_revisions(_: Writer) -> sql.Writable<Revisions, sql.Everyone> { Revisions.rows() }
+
+pub type Approvals {}
+Approvals is tables.Shared { name = "approval" }
+
+pub fn approvals() -> sql.Rows<Approvals> { Approvals.rows().read_only() }
+pub fn edit_approvals(_: Reviewer) -> sql.Writable<Approvals, sql.Everyone> { Approvals.rows() }

@@ -2,8 +2,10 @@
 import error
 import json { Json }
 import sql { Row }
+import time { Date }
 import server/db { Tx }
 import server/http { SignedIn }
+import server/row
 import server/verbs { Verbs }
 import ./access { Admin, Role }
 import ./roster { Period, Roster }
@@ -41,4 +43,24 @@ fn set_authorization(admin: Admin, edit tx: Tx, id: Int, new: Authorization) {
   periods = access.edit_periods(admin)
   tx.execute("delete from {periods} where reviewer_id = {id}")
   _ = tx.insert_all(periods, new.periods.map(period => PeriodRow { reviewer_id: id, period }))
+}
+
+// The day in UTC on which the transaction began. It's by the database's clock, which all copies of
+// the server share, and which stamps what the transaction saves.
+pub fn today(edit tx: Tx) -> Date { time.date(row.required(tx.one<Moment>("select now()"))) }
+
+// Returns the roster for these accounts. One that has lost the reviewer role is left out.
+pub fn roster_of(edit tx: Tx, account_ids: [Int]) -> Roster {
+  rows = tx.all<PeriodRow>("""
+    select reviewer_id, first_day, last_day
+    from {access.periods()} p join {access.accounts()} a on a.id = p.reviewer_id
+    where a.id = any({account_ids}) and {Role.reviewer} = any(a.roles)
+    """)
+
+  var roster: Roster = Map()
+  for found in rows {
+    roster.get_or_insert(found.reviewer_id, []).push(found.period)
+  }
+
+  roster
 }

@@ -54,5 +54,22 @@ pub Migrations is db.Schema {
         create index period_by_reviewer on authorized_period (reviewer_id)
         """,
     ),
+    db.step(
+      "create_approval",
+      """
+        create table approval (
+          revision_id bigint not null references revision,
+          reviewer_id bigint not null references account,
+          approved_at timestamptz not null default now(),
+          primary key (revision_id, reviewer_id))
+        """,
+    ),
+    db_rules.on_insert(
+      "no_self_approval",
+      "approval",
+      "new.reviewer_id <> (select author_id from revision where id = new.revision_id)",
+    ),
+    db_rules.on_update("approval_is_final", "approval", "false"),
+    db_rules.on_delete("approval_is_kept", "approval", "false"),
   ]
 }

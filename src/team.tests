@@ -43,6 +43,13 @@ pub fn authorize(reviewer: Person, first_day: Str, last_day: Str) {
   expect admin().put("/accounts/{reviewer.id}/authorization", body).status() == 204
 }
 
+// The reviewer is authorized for all of 2027.
+pub fn add_reviewer(name: Str) -> Person {
+  reviewer = add_person(name, [:reviewer])
+  authorize(reviewer, "2027-01-01", "2027-12-31")
+  reviewer
+}
+
 pub fn write_fragment(writer: Person, name: Str, text: Str, is_warning: Bool = false) {
   body = json.object().put("name", name).put("is_warning", is_warning).put("text", text).finish()
   expect writer.client.post("/fragments", body).status() == 201
