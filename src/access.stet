@@ -125,3 +125,14 @@ Approvals is tables.Shared { name = "approval" }
 
 pub fn approvals() -> sql.Rows<Approvals> { Approvals.rows().read_only() }
 pub fn edit_approvals(_: Reviewer) -> sql.Writable<Approvals, sql.Everyone> { Approvals.rows() }
+
+pub type Manuals {}
+Manuals is tables.Shared { name = "manual" }
+
+pub Manuals is row_ids.Table {
+  Key = Int
+  fn column() -> row_ids.Column { Manuals.whole().ids_in("id") }
+}
+
+pub fn manuals() -> sql.Rows<Manuals> { Manuals.rows().read_only() }
+pub fn edit_manuals(_: Writer) -> sql.Writable<Manuals, sql.Everyone> { Manuals.rows() }

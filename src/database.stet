@@ -71,5 +71,14 @@ pub Migrations is db.Schema {
     ),
     db_rules.on_update("approval_is_final", "approval", "false"),
     db_rules.on_delete("approval_is_kept", "approval", "false"),
+    db.step(
+      "create_manual",
+      """
+        create table manual (
+          id bigserial primary key,
+          name text not null unique,
+          root text not null references fragment)
+        """,
+    ),
   ]
 }

@@ -11,6 +11,7 @@ import server/http
 import ./access
 import ./accounts
 import ./database
+import ./manuals
 import ./approvals
 import ./authorizations
 import ./fragments
@@ -20,6 +21,7 @@ fn add_routes(edit router: http.Router<Text>) {
   fragments.add_routes(edit router)
   authorizations.add_routes(edit router)
   approvals.add_routes(edit router)
+  manuals.add_routes(edit router)
   router.health("/healthz", () => true)
 }
 

@@ -1,0 +1,45 @@
+// A manual is a name for a root fragment, whose text includes the rest. It has no words of its own,
+// so there's nothing in it that escapes review.
+import error
+import json { Json }
+import sql { Row }
+import server/db { Page, Tx }
+import server/http { Created, SignedIn }
+import server/owned
+import server/row_ids { Id }
+import server/verbs { Verbs }
+import ./access { Manuals, Writer }
+import ./syntax { Name }
+
+pub fn add_routes(edit router: http.Router<Text>) {
+  router.read("GET /manuals", list_manuals)
+  router.query("GET /manuals/:name", show_manual)
+  router.change("POST /manuals", add_manual)
+}
+
+pub data Manual is Json, Row { id: Id<Manuals>, name: Name, root: Name }
+
+// Fails with 404 if there's none.
+pub fn find(edit tx: Tx, name: Name) -> Manual {
+  error.found(tx.one<Manual>("select id, name, root from {access.manuals()} where name = {name}"))
+}
+
+fn list_manuals(_: SignedIn<Text>, paging: owned.Wanted<100>) -> Page<Manual> {
+  db.page<Manual>(access.manuals(), "name", paging.page())
+}
+
+fn show_manual(_: SignedIn<Text>, edit tx: Tx, name: Name) -> Manual { find(edit tx, name) }
+
+data NewManual is Json { name: Name, root: Name }
+
+fn add_manual(writer: Writer, edit tx: Tx, new: NewManual) -> Created<Manual> {
+  if tx.one<Text>("select name from {access.fragments()} where name = {new.root}") is none {
+    fail error.conflict("no fragment has the root's name", code: "missing_root")
+  }
+
+  added = tx.execute_one<Manual>("""
+    insert into {access.edit_manuals(writer)} (name, root) values ({new.name}, {new.root})
+    on conflict (name) do nothing returning id, name, root
+    """)
+  Created(added else fail error.conflict("a manual has that name", code: "name_taken"))
+}
