@@ -1,0 +1,41 @@
+import ./roster { Period }
+
+const author = 1
+const current = 2  // This reviewer is authorized on the draft's day.
+const lapsed = 3   // This one was until the day before.
+
+fn day(number: time.DayNumber) -> Date { Date.from_day_number(number) }
+
+fn part(text: Str, approver_ids: [Int] = [current], is_warning: Bool = false) -> Part {
+  Part { revision_id: 0, author_id: author, is_warning, source: syntax.parse(text), approver_ids }
+}
+
+fn draft(parts: [(Name, Part)]) -> Draft {
+  reviewers: Roster = Map.of_pairs([
+    (author, [Period { first_day: day(0), last_day: day(99) }]),
+    (current, [Period { first_day: day(0), last_day: day(10) }]),
+    (lapsed, [Period { first_day: day(0), last_day: day(9) }]),
+  ])
+  Draft { root: "a", parts: Map.of_pairs(parts), roster: reviewers, day: day(10) }
+}
+
+test "a lapsed approval does for ordinary text, but not for a warning" {
+  problems = draft([
+    ("a", part(`{{b}}{{c}}`, [lapsed])),
+    ("b", part("Hot!", [lapsed], is_warning: true)),
+    ("c", part("Sharp!", [lapsed, current], is_warning: true)),
+  ]).problems()
+  expect problems.unapproved.is_empty() and problems.unauthorized_warnings == ["b"]
+}
+
+test "an author's own approval counts for nothing" {
+  problems =
+    draft([("a", part(`{{b}}`, [])), ("b", part("Hot!", [author], is_warning: true))]).problems()
+  expect problems.unapproved == ["a", "b"] and problems.unauthorized_warnings == ["b"]
+}
+
+test "a missing fragment is named once" {
+  expect draft([("a", part(`{{b}}{{x}}`)), ("b", part(`{{x}}{{y}}`))]).problems().missing
+    == ["x", "y"]
+  expect draft([]).problems().missing == ["a"]
+}
