@@ -39,3 +39,41 @@ test "a missing fragment is named once" {
     == ["x", "y"]
   expect draft([]).problems().missing == ["a"]
 }
+
+test "the fragments in a loop are named, and not those that only lead to one or from one" {
+  looped = draft([
+    ("a", part(`{{b}}{{e}}`)),
+    ("b", part(`{{c}}`)),
+    ("c", part(`{{b}}{{d}}{{x}}`)),
+    ("d", part(`{{e}}`)),
+    ("e", part(`{{e}}`)),
+  ])
+  expect looped.problems().circular == ["b", "c", "e"]
+}
+
+test "in every draft of four fragments, those named as circular are those that reach themselves" {
+  names: List<Name> = ["a", "b", "c", "d"]
+  for edges in 0..1 << 16 {
+    var reaches = List.filled_by(4, i => List.filled_by(4, j => ((edges >> (4 * i + j)) & 1) == 1))
+    var parts = List<(Name, Part)>()
+    for i in 0..4 {
+      var text = "."
+      for j in 0..4 {
+        if reaches[i][j] { text.add(`{{` + names[j] + `}}`) }
+      }
+
+      parts.push((names[i], part(text)))
+    }
+
+    for via in 0..4 {
+      for i in 0..4 {
+        for j in 0..4 {
+          if reaches[i][via] and reaches[via][j] { reaches[i][j] = true }
+        }
+      }
+    }
+
+    circular = draft(parts).problems().circular
+    for i in 0..4 { expect circular.has(names[i]) == reaches[i][i] }
+  }
+}
