@@ -9,12 +9,17 @@ import server/owned
 import server/row_ids { Id }
 import server/verbs { Verbs }
 import ./access { Manuals, Writer }
+import ./drafts
+import ./release { Problems }
 import ./syntax { Name }
 
 pub fn add_routes(edit router: http.Router<Text>) {
   router.read("GET /manuals", list_manuals)
   router.query("GET /manuals/:name", show_manual)
   router.change("POST /manuals", add_manual)
+  router.with(drafts.route_options, group => {
+    group.query("GET /manuals/:name/problems", show_problems)
+  })
 }
 
 pub data Manual is Json, Row { id: Id<Manuals>, name: Name, root: Name }
@@ -29,6 +34,12 @@ fn list_manuals(_: SignedIn<Text>, paging: owned.Wanted<100>) -> Page<Manual> {
 }
 
 fn show_manual(_: SignedIn<Text>, edit tx: Tx, name: Name) -> Manual { find(edit tx, name) }
+
+// What would stop the manual from being published now.
+fn show_problems(_: SignedIn<Text>, edit tx: Tx, name: Name) -> Problems {
+  root = find(edit tx, name).root
+  drafts.load(edit tx, root).problems()
+}
 
 data NewManual is Json { name: Name, root: Name }
 

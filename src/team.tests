@@ -60,6 +60,15 @@ pub fn revise(writer: Person, name: Str, text: Str) {
   expect writer.client.post("/fragments/{name}/revisions", body).status() == 201
 }
 
+pub fn approve(reviewer: Person, name: Str, number: Int) {
+  expect reviewer.client.post("/fragments/{name}/revisions/{number}/approvals", "").status() == 201
+}
+
+pub fn add_manual(writer: Person, name: Str, root: Str) {
+  body = json.object().put("name", name).put("root", root).finish()
+  expect writer.client.post("/manuals", body).status() == 201
+}
+
 // Whether this rule of the database's refuses a statement that goes round the routes.
 pub fn breaks_rule(rule: Str, statement: sql.Statement) -> Bool {
   with db.Pool = db.new_pool(), db.Db = test_db.of_scene() {

@@ -1,0 +1,89 @@
+// Reads a manual as it stands now: the latest revision of each fragment that its root leads to.
+import error
+import sql { Row }
+import server/db { Tx }
+import server/http
+import ./access
+import ./authorizations
+import ./release { Draft, Part }
+import ./syntax { Name }
+
+// These bound the memory of one request. Nesting has no limit of its own.
+pub data Limits { fragments: Int = 10_000, bytes: Int = 8_000_000 }
+
+// For routes that load a draft, since the largest takes more than a request's usual share.
+pub const route_options = http.Options { cpu: 5s }
+
+// Fails with 409 if the manual is over a limit.
+pub fn load(edit tx: Tx, root: Name, limits: Limits = Limits {}) -> Draft {
+  revision_ids = find_revisions(edit tx, root, limits)
+  rows = tx.all<PartRow>("""
+    select fragment, id, author_id, is_warning, text, array(
+      select a.reviewer_id from {access.approvals()} a where a.revision_id = r.id
+      order by a.approved_at, a.reviewer_id
+    ) as approver_ids
+    from {access.revisions()} r where id = any({revision_ids}) order by fragment
+    """)
+
+  var parts = Map<Name, Part>(), approver_ids = Set<Int>()
+  for found in rows {
+    approver_ids.extend(found.approver_ids)
+    parts[found.fragment] = found.part()
+  }
+
+  roster = authorizations.roster_of(edit tx, approver_ids.keys())
+  Draft { root, parts, roster, day: authorizations.today(edit tx) }
+}
+
+data PartRow is Row {
+  fragment: Name,
+  id: Int,
+  author_id: Int,
+  is_warning: Bool,
+  text: Text,
+  approver_ids: List<Int>,
+}
+
+fn PartRow.part(self) -> Part {
+  source = syntax.parse(@text) catch _ { panic("a revision's text was parsed before it was saved") }
+  Part {
+    revision_id: @id,
+    author_id: @author_id,
+    is_warning: @is_warning,
+    source,
+    approver_ids: @approver_ids,
+  }
+}
+
+// A name that the root leads to. Both fields are none if no fragment has it.
+data Reached is Row { id: Int?, bytes: Int? }
+
+// `union` visits each name once, so a loop ends. Each lateral subquery is one lookup in an index,
+// which keeps a long chain from scanning the table at every level.
+fn find_revisions(edit tx: Tx, root: Name, limits: Limits) -> List<Int> {
+  reached = tx.all<Reached>("""
+    with recursive needed (name) as (
+      select {root}::text
+      union
+      select unnest(latest.includes) from needed, lateral (
+        select r.includes from {access.revisions()} r where r.fragment = needed.name
+        order by r.number desc limit 1
+      ) latest
+    )
+    select latest.id, latest.bytes
+    from (select name from needed limit {limits.fragments + 1}) listed left join lateral (
+      select r.id, octet_length(r.text) as bytes from {access.revisions()} r
+      where r.fragment = listed.name order by r.number desc limit 1
+    ) latest on true
+    """)
+
+  if reached.size > limits.fragments {
+    fail error.conflict("the manual uses over {limits.fragments} fragments", code: "too_large")
+  }
+
+  if reached.filter_map(found => found.bytes).sum() > limits.bytes {
+    fail error.conflict("the manual's fragments have over {limits.bytes} bytes", code: "too_large")
+  }
+
+  reached.filter_map(found => found.id)
+}
