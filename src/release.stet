@@ -28,6 +28,10 @@ pub spec fn is_chain(draft: Draft, chain: [Name]) -> Bool {
   every i in 1..chain.size { includes(draft, chain[i - 1], chain[i]) }
 }
 
+pub spec fn starts_at_root(draft: Draft, chain: [Name]) -> Bool {
+  chain.size >= 1 and chain[0] == draft.root and is_chain(draft, chain)
+}
+
 // The chain leads from a fragment back to itself.
 pub spec fn is_loop(draft: Draft, chain: [Name]) -> Bool {
   chain.size >= 2 and is_chain(draft, chain) and chain[0] == chain[chain.size - 1]
@@ -46,6 +50,34 @@ pub spec fn has_authorized_approval(draft: Draft, part: Part) -> Bool {
   any id in part.approver_ids {
     id != part.author_id and is_authorized(draft.roster, id, draft.day)
   }
+}
+
+// ## A draft that may be published
+
+// Publishing takes one of these, and only this module can make one.
+pub type Release { pub readonly draft: Draft }
+  // Whatever a reader can get to from the root exists, and someone other than its author approved
+  // it.
+  claim every chain: List<Name> {
+    if starts_at_root(@draft, chain) {
+      @draft.parts.get(chain[chain.size - 1]) is some(part) and is_approved(part)
+    }
+  }
+  // Someone who is authorized that day stands behind every warning.
+  claim every _, part in @draft.parts {
+    if part.is_warning { has_authorized_approval(@draft, part) }
+  }
+  // Nothing includes itself.
+  claim every chain: List<Name> { not is_loop(@draft, chain) }
+
+// Fails with the draft's problems, if it has any.
+pub fn Draft.release(take self) -> Release {
+  claim succeeds == (old self).problems().is_empty()
+  claim if succeeds { identical(result.draft, old self) }
+
+  problems = @problems()
+  if not problems.is_empty() { fail problems }
+  Release { draft: self }
 }
 
 // ## Finding the problems

@@ -77,3 +77,16 @@ test "in every draft of four fragments, those named as circular are those that r
     for i in 0..4 { expect circular.has(names[i]) == reaches[i][i] }
   }
 }
+
+test "a draft is released only if it has no problem of any kind" {
+  expect draft([("a", part(`{{b}}`)), ("b", part("Hot!", is_warning: true))]).release().draft.root
+    == "a"
+
+  bad = each(
+    part(`{{x}}`),
+    part(`{{a}}`),
+    part("Hi.", []),
+    part("Hot!", [lapsed], is_warning: true),
+  )
+  expect draft([("a", part(`{{b}}`)), ("b", bad)]).release() fails Problems { .. }
+}
