@@ -136,3 +136,26 @@ pub Manuals is row_ids.Table {
 
 pub fn manuals() -> sql.Rows<Manuals> { Manuals.rows().read_only() }
 pub fn edit_manuals(_: Writer) -> sql.Writable<Manuals, sql.Everyone> { Manuals.rows() }
+
+pub type Publications {}
+Publications is tables.Shared { name = "publication" }
+
+pub Publications is row_ids.Table {
+  Key = Int
+  fn column() -> row_ids.Column { Publications.whole().ids_in("id") }
+}
+
+pub fn publications() -> sql.Rows<Publications> { Publications.rows().read_only() }
+
+pub fn edit_publications(_: Admin) -> sql.Writable<Publications, sql.Everyone> {
+  Publications.rows()
+}
+
+pub type UsedRevisions {}
+UsedRevisions is tables.Shared { name = "used_revision" }
+
+pub fn used_revisions() -> sql.Rows<UsedRevisions> { UsedRevisions.rows().read_only() }
+
+pub fn edit_used_revisions(_: Admin) -> sql.Writable<UsedRevisions, sql.Everyone> {
+  UsedRevisions.rows()
+}

@@ -80,5 +80,36 @@ pub Migrations is db.Schema {
           root text not null references fragment)
         """,
     ),
+    db.step(
+      "create_publication",
+      """
+        create table publication (
+          id bigserial primary key,
+          manual text not null references manual (name),
+          number bigint not null,
+          published_by bigint not null references account,
+          published_at timestamptz not null default now(),
+          revision_count bigint not null check (revision_count > 0),
+          text text not null,
+          unique (manual, number));
+        create table used_revision (
+          publication_id bigint not null references publication,
+          revision_id bigint not null,
+          approved_by bigint not null,
+          primary key (publication_id, revision_id),
+          constraint used_revision_was_approved
+            foreign key (revision_id, approved_by) references approval);
+        create index used_by_revision on used_revision (revision_id)
+        """,
+    ),
+    // A publication can't be deleted either, since its used revisions refer to it.
+    db_rules.on_update("publication_is_final", "publication", "false"),
+    db_rules.on_update("used_revision_is_final", "used_revision", "false"),
+    db_rules.on_delete("used_revision_is_kept", "used_revision", "false"),
+    db_rules.always(
+      "publication_is_whole",
+      "publication",
+      "revision_count = (select count(*) from used_revision where publication_id = publication.id)",
+    ),
   ]
 }

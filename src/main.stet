@@ -11,6 +11,8 @@ import server/http
 import ./access
 import ./accounts
 import ./database
+import ./refusals
+import ./publications
 import ./manuals
 import ./approvals
 import ./authorizations
@@ -22,6 +24,7 @@ fn add_routes(edit router: http.Router<Text>) {
   authorizations.add_routes(edit router)
   approvals.add_routes(edit router)
   manuals.add_routes(edit router)
+  publications.add_routes(edit router)
   router.health("/healthz", () => true)
 }
 
@@ -54,7 +57,7 @@ pub fn main() {
         port,
         http_config,
         request => access.sign_in(request, admin_token),
-        http.json_errors,
+        refusals.respond,
         add_routes,
       )
     }

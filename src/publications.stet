@@ -1,0 +1,127 @@
+// Administrators publish manuals. A publication stores its whole text and the revisions that it
+// used, so that it reads the same whatever happens later to the fragments or to this program.
+import error
+import format
+import json { Json }
+import sql { Row }
+import server/db { Page, Tx }
+import server/http { Created, SignedIn }
+import server/owned
+import server/row
+import server/row_ids { Id }
+import server/verbs { Verbs }
+import ./access { Admin, Publications }
+import ./assembly
+import ./drafts
+import ./manuals
+import ./refusals
+import ./release { Release }
+import ./syntax { Name }
+
+const max_text_bytes = 8_000_000
+
+pub fn add_routes(edit router: http.Router<Text>) {
+  router.query("GET /manuals/:name/publications", list_publications)
+  router.with(drafts.route_options, group => {
+    group.change("POST /manuals/:name/publications", publish)
+    group.query("GET /manuals/:name/publications/:number", show_publication)
+    group.read("GET /manuals/:name/publications/:number/text", show_text)
+  })
+}
+
+data Summary is Json, Row {
+  id: Id<Publications>,
+  manual: Text,
+  number: Int,
+  published_by: Int,
+  published_at: Moment,
+}
+
+const summary_columns: Sql = "id, manual, number, published_by, published_at"
+
+// ## Publishing
+
+// The checks and the save are one serializable transaction, so what's saved is what was checked.
+fn publish(admin: Admin, edit tx: Tx, name: Name) -> Created<Summary> {
+  root = manuals.find(edit tx, name).root
+  draft = drafts.load(edit tx, root)
+  checked = draft.release() catch problems { fail refusals.unpublishable(problems) }
+  Created(save(admin, edit tx, name, checked))
+}
+
+data UsedRow is Row { publication_id: Id<Publications>, revision_id: Int, approved_by: Int }
+
+fn save(admin: Admin, edit tx: Tx, manual: Name, checked: Release) -> Summary {
+  text = assembly.assemble(checked, max_text_bytes) else fail error.conflict(
+    "the manual's text would have over {max_text_bytes} bytes",
+    code: "too_large",
+  )
+
+  number = 1 + row.required(
+    tx.one<Int>(
+      "select coalesce(max(number), 0) from {access.publications()} where manual = {manual}"
+    )
+  )
+  draft = checked.draft
+  saved = row.required(tx.execute_one<Summary>("""
+    insert into {access.edit_publications(admin)} (manual, number, published_by, revision_count, text)
+    values ({manual}, {number}, {admin.id}, {draft.parts.size}, {text}) returning {summary_columns}
+    """))
+
+  used = draft.parts.map((_, part) => UsedRow {
+    publication_id: saved.id,
+    revision_id: part.revision_id,
+    approved_by: draft.approver_of(part) else panic("each part of a release is approved"),
+  })
+
+  _ = tx.insert_all(access.edit_used_revisions(admin), used)
+  saved
+}
+
+// ## Reading
+
+fn list_publications(
+  _: SignedIn<Text>,
+  edit tx: Tx,
+  name: Name,
+  paging: owned.Wanted<100>,
+) -> Page<Summary> {
+  _ = manuals.find(edit tx, name)
+  tx.page<Summary>(access.publications().where("manual = {name}"), "number", paging.page())
+}
+
+// `approved_by` is the reviewer whose approval the publication relied on.
+data Used is Json, Row {
+  fragment: Text,
+  number: Int,
+  is_warning: Bool,
+  author_id: Int,
+  approved_by: Int,
+}
+
+data Publication is Json { summary: format.Flat<Summary>, revisions: List<Used>, text: Text }
+data Stored is Row { summary: Summary, text: Text }
+
+fn show_publication(_: SignedIn<Text>, edit tx: Tx, name: Name, number: Int) -> Publication {
+  stored = error.found(tx.one<Stored>("""
+    select {summary_columns}, text from {access.publications()}
+    where manual = {name} and number = {number}
+    """))
+  revisions = tx.all<Used>("""
+    select r.fragment, r.number, r.is_warning, r.author_id, u.approved_by
+    from {access.used_revisions()} u join {access.revisions()} r on r.id = u.revision_id
+    where u.publication_id = {stored.summary.id} order by r.fragment collate "C"
+    """)
+  Publication { summary: format.Flat(stored.summary), revisions, text: stored.text }
+}
+
+fn show_text(_: SignedIn<Text>, name: Name, number: Int) -> http.Response {
+  http.text(
+    200,
+    error.found(
+      db.one<Text>(
+        "select text from {access.publications()} where manual = {name} and number = {number}"
+      )
+    ),
+  )
+}

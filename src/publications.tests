@@ -1,0 +1,108 @@
+import keys
+import server/scenarios { Reply, day, kill, move_clock, start }
+import ./team {
+  Person, add_manual, add_person, add_reviewer, admin, approve, authorize, breaks_rule, revise,
+  test_keys, with_server, write_fragment,
+}
+
+with scenarios
+with Keys, keys.KeyChecks = test_keys()
+
+const publications: Str = "/manuals/kettle/publications"
+
+fn publish_kettle() -> Reply { admin().post(publications, "") }
+
+// Sets up a manual that's ready to publish, with a warning two levels down. Returns its writer and
+// its reviewer.
+fn set_up_kettle() -> (Person, Person) {
+  (ann, rex) = (add_person("ann", [:writer]), add_reviewer("rex"))
+  write_fragment(ann, "body", `Kettle. {{steps}}`)
+  write_fragment(ann, "steps", `Boil. {{hot}} Pour. {{hot}}`)
+  write_fragment(ann, "hot", "Hot!", is_warning: true)
+  for name in ["body", "steps", "hot"] { approve(rex, name, 1) }
+  add_manual(ann, "kettle", "body")
+  (ann, rex)
+}
+
+test "a publication reads the same, whatever happens afterward" {
+  with_server(() => {
+    (ann, rex) = set_up_kettle()
+    expect ann.client.post(publications, "").status() == 403
+    expect publish_kettle().int_at("number") == 1
+    first = ann.client.get("{publications}/1")
+    expect first.text_at("text") == "Kettle. Boil. Hot! Pour. Hot!"
+    expect first.int_at("revisions.size") == 3 and first.int_at("published_by") == 1
+    expect first.json_at("revisions.1")
+      == `{"fragment":"hot","number":1,"is_warning":true,"author_id":2,"approved_by":3}`
+
+    approve(add_reviewer("sue"), "hot", 1)
+    revise(ann, "hot", "Scalding!")
+    approve(rex, "hot", 2)
+    expect publish_kettle().int_at("number") == 2
+    team.set_roles(rex, [])
+    kill()
+    move_clock(day * 400)
+    start([])
+
+    expect ann.client.get("{publications}/1").body == first.body
+    expect ann.client.get("{publications}/2/text").body == "Kettle. Boil. Scalding! Pour. Scalding!"
+    expect ann.client.get(publications).int_at("items.size") == 2
+    for path in ["3", "3/text"] {
+      expect ann.client.get("{publications}/{path}").status() == 404
+    }
+  })
+}
+
+test "the database refuses to change a publication" {
+  with_server(() => {
+    (ann, rex) = set_up_kettle()
+    expect publish_kettle().status() == 201
+    write_fragment(ann, "extra", "More.")
+
+    expect breaks_rule("publication_is_final", "update publication set text = ''")
+    expect breaks_rule(
+      "used_revision_is_final",
+      "update used_revision set approved_by = approved_by",
+    )
+    expect breaks_rule("used_revision_is_kept", "delete from used_revision")
+    expect breaks_rule(
+      "used_revision_was_approved",
+      "insert into used_revision values (1, 4, {rex.id})",
+    )
+    approve(rex, "extra", 1)
+    expect breaks_rule("publication_is_whole", "insert into used_revision values (1, 4, {rex.id})")
+  })
+}
+
+test "a refusal names every offending fragment, and publishes nothing" {
+  with_server(() => {
+    (ann, _) = set_up_kettle()
+    revise(ann, "hot", `Hot! {{steps}} {{typo}}`)
+    refusal = publish_kettle()
+    expect refusal.status() == 409 and refusal.text_at("code") == "unpublishable"
+    expect refusal.json_at("problems")
+      == `{"missing":["typo"],"circular":["hot","steps"],"unapproved":["hot"],"unauthorized_warnings":["hot"]}`
+    expect admin().get(publications).int_at("items.size") == 0
+  })
+}
+
+test "a warning needs an approver who is still authorized on the day" {
+  with_server(() => {
+    (_, rex) = set_up_kettle()
+    authorize(rex, "2027-01-01", "2027-03-01")
+    move_clock(14h + 58m)
+    expect publish_kettle().status() == 201
+
+    move_clock(2m)  // It's now just after midnight.
+    expect publish_kettle().json_at("problems")
+      == `{"missing":[],"circular":[],"unapproved":[],"unauthorized_warnings":["hot"]}`
+
+    sue = add_reviewer("sue")
+    approve(sue, "hot", 1)
+    expect publish_kettle().status() == 201
+    expect admin().get("{publications}/2").int_at("revisions.1.approved_by") == sue.id
+
+    team.set_roles(sue, [:writer])
+    expect publish_kettle().json_at("problems.unauthorized_warnings") == `["hot"]`
+  })
+}
