@@ -11,6 +11,7 @@ import server/http
 import ./access
 import ./accounts
 import ./database
+import ./outdated
 import ./refusals
 import ./publications
 import ./manuals
@@ -25,6 +26,7 @@ fn add_routes(edit router: http.Router<Text>) {
   approvals.add_routes(edit router)
   manuals.add_routes(edit router)
   publications.add_routes(edit router)
+  outdated.add_routes(edit router)
   router.health("/healthz", () => true)
 }
 

@@ -1,0 +1,75 @@
+import keys
+import server/scenarios
+import ./team {
+  add_manual, add_person, add_reviewer, admin, approve, revise, test_keys, with_server,
+  write_fragment,
+}
+
+with scenarios
+with Keys, keys.KeyChecks = test_keys()
+
+fn publish(manual: Str) {
+  expect admin().post("/manuals/{manual}/publications", "").status() == 201
+}
+
+// Follows the pages, one item at a time. Each is "manual/publication:revision".
+fn carriers(query: Str = "") -> List<Text> {
+  var found = List<Text>(), after = ""
+  loop {
+    page = admin().get("/fragments/hot/outdated?limit=1&after={after}&{query}")
+    for item in json.parse(page.body).at("items").items() {
+      found.push(
+        "{item.at("manual").text()}/{item.at("publication").int()}:{item.at("revision").int()}"
+      )
+    }
+
+    after = json.parse(page.body).at("next").opt_text() else return found
+  }
+}
+
+test "a manual carries an old warning, however deeply, until it's published again" {
+  with_server(() => {
+    (ann, rex) = (add_person("ann", [:writer]), add_reviewer("rex"))
+    write_fragment(ann, "hot", "Hot!", is_warning: true)
+    approve(rex, "hot", 1)
+    for (name, text) in [
+      ("c", `{{hot}}`),
+      ("b", `{{c}}{{hot}}`),
+      ("a", `{{b}}`),
+      ("plain", "Hi."),
+    ] {
+      write_fragment(ann, name, text)
+      approve(rex, name, 1)
+    }
+
+    for (manual, root) in [
+      ("kettle", "a"),
+      ("iron", "c"),
+      ("spoon", "plain"),
+      ("unpublished", "a"),
+    ] {
+      add_manual(ann, manual, root)
+    }
+
+    for manual in ["kettle", "iron", "spoon"] { publish(manual) }
+    expect carriers().is_empty()
+
+    revise(ann, "hot", "Scalding!")
+    expect carriers() == ["iron/1:1", "kettle/1:1"]
+
+    approve(rex, "hot", 2)
+    publish("kettle")
+    expect carriers() == ["iron/1:1"]
+    expect carriers("include_superseded=true") == ["iron/1:1", "kettle/1:1"]
+
+    // The iron's fragments no longer lead to the warning, but what was published still has it.
+    revise(ann, "c", "Cool.")
+    revise(ann, "hot", "Boiling!")
+    expect carriers() == ["iron/1:1", "kettle/2:2"]
+
+    approve(rex, "c", 2)
+    publish("iron")
+    expect carriers() == ["kettle/2:2"]
+    expect admin().get("/fragments/cold/outdated").status() == 404
+  })
+}
