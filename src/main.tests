@@ -1,0 +1,105 @@
+// Tests of the whole service: who may call what, requests that race, and faults.
+import tasks
+import server/access_test { Customer }
+import server/scenarios
+import server/test_db
+import ./team {
+  Person, add_manual, add_person, add_reviewer, admin, approve, revise, test_keys, with_server,
+  write_fragment,
+}
+
+with scenarios
+with Keys, KeyChecks = test_keys()
+
+// Adds a manual that's ready to publish, and is one warning with the same name.
+fn add_ready_manual(name: Str, writer: Person, reviewer: Person) {
+  write_fragment(writer, name, "Hot, says {name}.", is_warning: true)
+  approve(reviewer, name, 1)
+  add_manual(writer, name, name)
+}
+
+fn set_up_team(name: Str) -> Customer {
+  boss = add_person("{name} boss", [:admin])
+  writer = add_person("{name} writer", [:writer])
+  reviewer = add_reviewer("{name} reviewer")
+  reader = add_person("{name} reader", [])
+  add_ready_manual(name, writer, reviewer)
+  for _ in 0..2 {
+    expect boss.client.post("/manuals/{name}/publications", "").status() == 201
+  }
+
+  revise(writer, name, "Hotter, says {name}.")
+  for approver in [reviewer, add_reviewer("{name} colleague")] { approve(approver, name, 2) }
+  for list in ["outdated?include_superseded=true&", "revisions/2/approvals?"] {
+    first_page = "/fragments/{name}/{list}limit=1"
+    next = reader.client.get(first_page).text_at("next")
+    expect reader.client.get("{first_page}&after={next}").status() == 200
+  }
+
+  // The access test mustn't make the manual unpublishable, so it's shown another fragment to
+  // revise.
+  write_fragment(writer, "{name}-spare", "Spare, says {name}.")
+  body = `{"text":"Spare.","is_warning":false}`
+  expect writer.client.post("/fragments/{name}-spare/revisions", body).status() == 201
+
+  admins_only = "POST PUT DELETE /accounts/*"
+  Customer {
+    people: [boss.client, writer.client, reviewer.client, reader.client],
+    refused: [
+      (reader.client, "POST PUT DELETE /*"),
+      (writer.client, admins_only),
+      (reviewer.client, admins_only),
+    ],
+    never_changes: [
+      ([reviewer.client, reader.client], "select * from revision"),
+      ([reviewer.client, reader.client], "select * from manual"),
+      ([writer.client, reader.client], "select * from approval"),
+      ([writer.client, reviewer.client, reader.client], "select * from publication"),
+    ],
+  }
+}
+
+// This finds each route by itself, including any that are added later.
+test "each route keeps to its role" {
+  set_time_limit(5m)
+  access_test.run(with_server, set_up_team, [:shared("/*")], read_rows: test_db.rows)
+}
+
+test "publications that race with each other and with a writer have only what was approved" {
+  with_server(() => {
+    ann = add_person("ann", [:writer])
+    add_ready_manual("kettle", ann, add_reviewer("rex"))
+    path = "/manuals/kettle/publications"
+    expect tasks.map_index(3, _ => admin().post(path, "").int_at("number")).sorted() == [1, 2, 3]
+
+    writer_turn = each(0..3)
+    replies = tasks.map_index(3, turn => {
+      if turn != writer_turn { return admin().post(path, "") }
+      ann.client.post("/fragments/kettle/revisions", `{"text":"Unreviewed."}`)
+    })
+
+    expect replies[writer_turn].status() == 201
+    expect replies.all(reply => reply.status() == 201 or reply.text_at("code") == "unpublishable")
+
+    published = 3 + replies.count(reply => reply.status() == 201) - 1
+    expect admin().get(path).int_at("items.size") == published
+    for number in 1..=published {
+      expect admin().get("{path}/{number}/text").body == "Hot, says kettle."
+    }
+  })
+}
+
+test "whatever fails, a retry publishes once, and the publication is whole" {
+  set_time_limit(5m)
+  with_server(() => {
+    add_ready_manual("kettle", add_person("ann", [:writer]), add_reviewer("rex"))
+    (client, path) = (admin().with_header("idempotency-key", "k"), "/manuals/kettle/publications")
+    _ = simulate(() => client.post(path, ""))
+    expect client.post(path, "").int_at("number") == 1
+    expect admin().get(path).int_at("items.size") == 1
+
+    published = admin().get("{path}/1")
+    expect published.text_at("text") == "Hot, says kettle."
+      and published.int_at("revisions.size") == 1
+  })
+}
