@@ -59,6 +59,7 @@ test "the database refuses to change a publication" {
     expect publish_kettle().status() == 201
     write_fragment(ann, "extra", "More.")
 
+    expect breaks_rule("used_revision_publication_id_fkey", "delete from publication")
     expect breaks_rule("publication_is_final", "update publication set text = ''")
     expect breaks_rule(
       "used_revision_is_final",
