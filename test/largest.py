@@ -73,21 +73,22 @@ def refusal(manual):
 
 
 def deepest(team):
-    """One chain that has the most fragments, and nearly the most bytes."""
-    words, last = "x" * 790, f"d{MAX_FRAGMENTS - 1}"
-    chain = {f"d{at}": words + include(f"d{at + 1}") for at in range(MAX_FRAGMENTS - 1)}
-    team.add_manual("d0", chain | {last: "Hot!"})
-    published = publish("d0")
+    """One chain that has the most fragments, with the longest names, and nearly the most bytes."""
+    names, words = [f"{at:064}" for at in range(MAX_FRAGMENTS)], "x" * 732
+    root, last = names[0], names[-1]
+    chain = {outer: words + include(inner) for outer, inner in zip(names, names[1:])}
+    team.add_manual(root, chain | {last: "Hot!"})
+    published = publish(root)
     assert published["text"] == words * (MAX_FRAGMENTS - 1) + "Hot!"
     assert len(published["revisions"]) == MAX_FRAGMENTS
 
-    team.revise(last, include("d0"))
+    team.revise(last, include(root))
     outdated = call(ADMIN, "GET", f"/fragments/{last}/outdated")["items"]
-    assert [item["manual"] for item in outdated] == ["d0"]
-    assert len(refusal("d0")["problems"]["circular"]) == MAX_FRAGMENTS
+    assert [item["manual"] for item in outdated] == [root]
+    assert refusal(root)["problems"]["circular"] == names
 
     team.revise(last, include("one-too-many"))
-    assert refusal("d0")["code"] == "too_large"
+    assert refusal(root)["code"] == "too_large"
 
 
 def longest(team):
