@@ -16,3 +16,13 @@
 5. No manual is published if one of its fragments includes itself through any chain. A refusal names the fragments at fault.
 6. When a warning changes, every published manual that still carries an older revision is found.
 7. Only writers write, only reviewers approve, and only administrators publish or change who may do what.
+
+## Other rules
+- A revision may include a fragment that doesn't exist yet, or one that leads back to it. Only publishing refuses those.
+- A fragment that has been marked as a warning can't be unmarked. Marking one takes a new revision, and so a new approval.
+- An approval can't be withdrawn. Save a new revision instead.
+- A reviewer who loses the role is no longer authorized, whatever their dates. Revoking only their token doesn't end their authorization.
+- Setting a reviewer's dates replaces all of their earlier ones, which aren't kept.
+- The first administrator's roles can't be changed, and it has no token but ADMIN_TOKEN.
+- Nothing is renamed or deleted: not an account, a fragment or a manual. A manual keeps its root.
+- Publishing a manual that hasn't changed makes another publication.
