@@ -73,3 +73,31 @@ test "writers who save at once each get a number of their own" {
     expect numbers.sorted() == [2, 3, 4]
   })
 }
+
+test "each fragment has revisions of its own" {
+  with_server(() => {
+    ann = add_person("ann", [:writer])
+    counts = [("hot-2", 1), ("cold", 3), ("hot", 2)]
+    for (name, count) in counts {
+      write_fragment(ann, name, "{name} 1")
+      for number in 2..=count { revise(ann, name, "{name} {number}") }
+    }
+
+    for (name, count) in counts {
+      path = "/fragments/{name}/revisions"
+      expect admin().get("/fragments/{name}").text_at("text") == "{name} {count}"
+      expect admin().get(path).int_at("items.size") == count
+      for number in 1..=count {
+        expect admin().get("{path}/{number}").text_at("text") == "{name} {number}"
+      }
+
+      for absent in ["0", "{count + 1}", "0/approvals", "{count + 1}/approvals"] {
+        expect admin().get("{path}/{absent}").status() == 404
+      }
+    }
+
+    for absent in ["", "/revisions", "/revisions/1", "/revisions/1/approvals", "/outdated"] {
+      expect admin().get("/fragments/ho{absent}").status() == 404
+    }
+  })
+}

@@ -107,3 +107,59 @@ test "a warning needs an approver who is still authorized on the day" {
     expect publish_kettle().json_at("problems.unauthorized_warnings") == `["hot"]`
   })
 }
+
+// The names sort around each other and begin alike, so a lookup that's loose in either direction
+// finds a neighbor's row, whichever was saved first.
+test "each manual has publications of its own" {
+  with_server(() => {
+    (ann, rex) = (add_person("ann", [:writer]), add_reviewer("rex"))
+    for name in ["iron", "kettle", "kettle-2", "kettle-3"] {
+      write_fragment(ann, name, "{name}, edition 1")
+      approve(rex, name, 1)
+      add_manual(ann, name, name)
+    }
+
+    // The third manual is never published.
+    editions = [
+      ("kettle-3", 1),
+      ("iron", 1),
+      ("kettle", 1),
+      ("kettle", 2),
+      ("iron", 2),
+      ("iron", 3),
+    ]
+    for (name, number) in editions {
+      if number > 1 {
+        revise(ann, name, "{name}, edition {number}")
+        approve(rex, name, number)
+      }
+
+      expect admin().post("/manuals/{name}/publications", "").int_at("number") == number
+    }
+
+    for (name, count) in [("iron", 3), ("kettle", 2), ("kettle-2", 0), ("kettle-3", 1)] {
+      path = "/manuals/{name}/publications"
+      listed = admin().get(path)
+      expect listed.int_at("items.size") == count
+      for number in 1..=count {
+        expect listed.text_at("items.{number - 1}.manual") == name
+        expect listed.int_at("items.{number - 1}.number") == number
+
+        text = "{name}, edition {number}"
+        expect admin().get("{path}/{number}/text").body == text
+        shown = admin().get("{path}/{number}")
+        expect shown.text_at("text") == text and shown.int_at("revisions.size") == 1
+        expect shown.text_at("revisions.0.fragment") == name
+        expect shown.int_at("revisions.0.number") == number
+      }
+
+      for absent in ["0", "0/text", "{count + 1}", "{count + 1}/text"] {
+        expect admin().get("{path}/{absent}").status() == 404
+      }
+    }
+
+    for absent in ["", "/1", "/1/text"] {
+      expect admin().get("/manuals/kett/publications{absent}").status() == 404
+    }
+  })
+}
