@@ -1,182 +1,399 @@
 // Runs generated actions on the real server and on a plain model of the spec, and compares them.
 // The model calls none of the server's code.
-import json
+import json { Json }
 import keys
-import server/scenarios { day, move_clock }
-import ./team {
-  Person, add_manual, add_person, admin, authorize, test_keys, with_server, write_fragment,
-}
+import server/scenarios { Reply, day, move_clock }
+import ./access { Role }
+import ./team { Person, add_manual, add_person, admin, test_keys, with_server }
 
 with scenarios
 with Keys, keys.KeyChecks = test_keys()
 
-type Fragment = a | b | c
-type Member = ann | bo  // Each is both a writer and a reviewer.
-type DaysLeft = Int where -1 <= it <= 1
+// ## What can happen
 
-data Edit { author: Member, fragment: Fragment, include: Fragment?, marks: Bool, is_reviewed: Bool }
+type Fragment = a | b | c | d | e  // At first e doesn't exist.
+type Member = ann | bo | cy
 
-type Action = revise(Edit) | approve(Member, Fragment) | authorize(Member, DaysLeft) | next_day
-type Actions = List<Action> where it.size <= 8
+table Manual | root: Fragment {
+  iron       | :c
+  kettle     | :a
+  toaster    | :b
+}
+
+type Inclusions = List<Fragment> where it.size <= 3
+
+// A change that's reviewed is then offered to the next member for approval.
+data Edit {
+  author: Member,
+  fragment: Fragment,
+  includes: Inclusions,
+  mark: Bool?,
+  is_reviewed: Bool,
+}
+
+// A period's ends count from the day on which it's recorded.
+type Offset = Int where -1 <= it <= 2
+type Periods = List<(Offset, Offset)> where it.size <= 2
+
+type Action =
+  | write(Edit)
+  | approve(Member, Fragment)
+  | approve_first_revision(Member, Fragment)
+  | authorize(Member, Periods)
+  | toggle_role(Member, Role)
+  | publish_as(Member, Manual)
+  | next_day
+
+// After the action, the first administrator tries to publish the manual.
+type Steps = List<(Action, Manual)> where it.size <= 10
+
+// ## The model
 
 data Revision {
   number: Int,
   author: Member,
-  include: Fragment?,
+  includes: List<Fragment>,
   is_warning: Bool,
-  approvers: List<Member>,
+  approvers: List<Member>,  // Earliest first.
 }
 
-data Published { text: Text, numbers: Map<Fragment, Int> }
+// These three are compared with the server's JSON.
+data Used is Json {
+  fragment: Text,
+  number: Int,
+  is_warning: Bool,
+  author_id: Int,
+  approved_by: Int,
+}
 
-// The manual's root is fragment a. Days count from the first of March.
+data Carrier is Json { manual: Text, publication: Int, revision: Int, is_superseded: Bool }
+
+data Problems is Json {
+  missing: List<Text>,
+  circular: List<Text>,
+  unapproved: List<Text>,
+  unauthorized_warnings: List<Text>,
+}
+
+data Published { text: Text, used: List<Used> }
+data Account { person: Person, roles: List<Role>, days: List<(Int, Int)> }
+
+// Each list has an entry for every case of its type. Days count from the first of March.
 type Model {
-  latest: List<Revision> = [],
+  accounts: List<Account>,
+  revisions: List<List<Revision>> = Fragment.all.map(_ => List<Revision>()),
+  published: List<List<Published>> = Manual.all.map(_ => List<Published>()),
   today: Int = 0,
-  last_days: List<Int> = [1, 1],
-  published: List<Published> = [],
+}
+
+fn Model.latest(self, fragment: Fragment) -> read Revision? { @revisions[Int(fragment)].last() }
+fn Model.id(self, member: Member) -> Int { @accounts[Int(member)].person.id }
+fn Model.holds(self, member: Member, role: Role) -> Bool { @accounts[Int(member)].roles.has(role) }
+
+fn Model.is_authorized(self, member: Member) -> Bool {
+  @holds(member, :reviewer)
+    and @accounts[Int(member)].days.any(((first, last)) => first <= @today <= last)
 }
 
 // The fragments that this one leads to, which has it only if it includes itself.
-fn Model.below(self, top: Fragment) -> List<Fragment> {
-  var found = List<Fragment>(), at = top
-  while @latest[Int(at)].include is some(next) and not found.has(next) {
-    found.push(next)
-    at = next
+fn Model.below(self, top: Fragment) -> Set<Fragment> {
+  var found = Set<Fragment>()
+  for _ in Fragment.all {
+    for outer in Fragment.all {
+      if (outer == top or found.has(outer)) and @latest(outer) is some(revision) {
+        found.extend(revision.includes)
+      }
+    }
   }
 
   found
 }
 
+fn Model.needed_by(self, manual: Manual) -> List<Fragment> {
+  Fragment.all.filter(fragment => fragment == manual.root or @below(manual.root).has(fragment))
+}
+
+fn Model.approver(self, revision: Revision) -> Member? {
+  revision.approvers.first_where(member => not revision.is_warning or @is_authorized(member))
+}
+
+fn names(fragments: [Fragment]) -> List<Text> { fragments.map(fragment => "{fragment}") }
+
+fn Model.problems(self, manual: Manual) -> Problems {
+  needed = @needed_by(manual)
+  Problems {
+    missing: names(needed.filter(fragment => @latest(fragment) is none)),
+    circular: names(needed.filter(fragment => @below(fragment).has(fragment))),
+    unapproved: names(needed.filter(fragment => {
+      @latest(fragment) is some(revision) and revision.approvers.is_empty()
+    })),
+    unauthorized_warnings: names(needed.filter(fragment => {
+      @latest(fragment) is some(revision) and revision.is_warning and @approver(revision) is none
+    })),
+  }
+}
+
 fn Model.text(self, fragment: Fragment) -> Text {
-  revision = @latest[Int(fragment)]
-  "{fragment}{revision.number} " + if revision.include is some(inner) { @text(inner) } else { "" }
+  revision = @latest(fragment) else panic("a missing fragment isn't published")
+  "<{fragment}{revision.number}" + revision.includes.map(inner => " {@text(inner)}").join("") + ">"
 }
 
-fn Model.is_authorized(self, member: Member) -> Bool { @today <= @last_days[Int(member)] }
-
-fn Model.approve(edit self, people: [Person], member: Member, fragment: Fragment) {
-  is_authorized = @is_authorized(member)
-  edit revision = @latest[Int(fragment)]
-  path = "/fragments/{fragment}/revisions/{revision.number}/approvals"
-  status = people[Int(member)].client.post(path, "").status()
-  if member == revision.author or not is_authorized {
-    expect status == 403
-    return
-  }
-
-  expect status == if revision.approvers.has(member) { 409 } else { 201 }
-  revision.approvers.push_unique(member)
-}
-
-fn Model.revise(edit self, people: [Person], change: Edit) {
-  before = @latest[Int(change.fragment)]
-  (number, is_warning) = (before.number + 1, before.is_warning or change.marks)
-  inclusion = if change.include is some(inner) { `{{` + inner.name + `}}` } else { "" }
-  body = json.object()
-    .put("text", "{change.fragment}{number} {inclusion}")
-    .put("is_warning", is_warning)
-    .finish()
-  reply = people[Int(change.author)].client.post("/fragments/{change.fragment}/revisions", body)
-  expect reply.int_at("number") == number
-
-  @latest[Int(change.fragment)] = Revision {
-    number,
-    author: change.author,
-    include: change.include,
-    is_warning,
-    approvers: [],
-  }
-
-  if change.is_reviewed {
-    @approve(people, if change.author == :ann { :bo } else { :ann }, change.fragment)
+fn Model.used(self, fragment: Fragment) -> Used {
+  revision = @latest(fragment) else panic("a missing fragment isn't published")
+  Used {
+    fragment: fragment.name,
+    number: revision.number,
+    is_warning: revision.is_warning,
+    author_id: @id(revision.author),
+    approved_by: @id(@approver(revision) else panic("an unapproved fragment isn't published")),
   }
 }
 
-fn names(fragments: [Fragment]) -> Text { json.encode(fragments.map(fragment => "{fragment}")) }
+fn Model.carriers(self, fragment: Fragment) -> List<Carrier> {
+  var found = List<Carrier>()
+  for manual in Manual.all {
+    editions = @published[Int(manual)]
+    for at, published in editions {
+      used = published.used.first_where(used => used.fragment == fragment.name) else continue
+      if used.number == @revisions[Int(fragment)].size { continue }
+      found.push(Carrier {
+        manual: manual.name,
+        publication: at + 1,
+        revision: used.number,
+        is_superseded: at + 1 < editions.size,
+      })
+    }
+  }
 
-fn Model.try_to_publish(edit self) {
-  used = Fragment.all.filter(fragment => fragment == :a or @below(:a).has(fragment))
-  circular = used.filter(fragment => @below(fragment).has(fragment))
-  unapproved = used.filter(fragment => @latest[Int(fragment)].approvers.is_empty())
-  lapsed = used.filter(fragment => {
-    revision = @latest[Int(fragment)]
-    revision.is_warning and not revision.approvers.any(member => @is_authorized(member))
+  found
+}
+
+// ## Acting on both
+
+fn Model.post(self, member: Member, path: Str, body: Str = "") -> Reply {
+  @accounts[Int(member)].person.client.post(path, body)
+}
+
+fn Model.write(edit self, change: Edit) {
+  (author, fragment) = (change.author, change.fragment)
+  number = @revisions[Int(fragment)].size + 1
+  was_warning = @latest(fragment)?.is_warning else false
+  is_warning = change.mark else was_warning
+
+  inclusions = change.includes.map(inner => ` {{` + inner.name + `}}`).join("")
+  body = json.object().put("text", "<{fragment}{number}{inclusions}>")
+  reply = if number == 1 {
+    @post(
+      author,
+      "/fragments",
+      body.put("name", fragment.name).put("is_warning", is_warning).finish(),
+    )
+  } else {
+    @post(author, "/fragments/{fragment}/revisions", body.put("is_warning", change.mark).finish())
+  }
+
+  if not @holds(author, :writer) {
+    expect reply.text_at("code") == "wrong_role"
+  } else if was_warning and not is_warning {
+    expect reply.text_at("code") == "stays_a_warning"
+  } else {
+    expect reply.int_at("number") == number
+    revision = Revision { number, author, includes: change.includes, is_warning, approvers: [] }
+    @revisions[Int(fragment)].push(revision)
+    if change.is_reviewed {
+      @approve(Member.all[(Int(author) + 1) % 3], fragment, number)
+    }
+  }
+}
+
+fn Model.approve(edit self, member: Member, fragment: Fragment, number: Int) {
+  reply = @post(member, "/fragments/{fragment}/revisions/{number}/approvals")
+  revision = @revisions[Int(fragment)].get(number - 1)
+  if not @holds(member, :reviewer) {
+    expect reply.text_at("code") == "wrong_role"
+  } else if revision is none {
+    expect reply.status() == 404
+  } else if revision?.author == member or not @is_authorized(member) {
+    expect reply.status() == 403
+  } else {
+    edit approvers = @revisions[Int(fragment)][number - 1].approvers
+    expect reply.status() == if approvers.has(member) { 409 } else { 201 }
+    approvers.push_unique(member)
+  }
+}
+
+fn date(offset: Int) -> Text {
+  if offset < 0 { "2027-02-28" } else { "2027-03-{(offset + 1).zero_pad(2)}" }
+}
+
+fn Model.authorize(edit self, member: Member, periods: Periods) {
+  days = periods.map(((a, b)) => (@today + min(a, b), @today + max(a, b)))
+  listed = days.map(((first, last)) => {
+    json.object().put("first_day", date(first)).put("last_day", date(last)).finish()
   })
 
-  reply = admin().post("/manuals/m/publications", "")
-  if circular.is_empty() and unapproved.is_empty() and lapsed.is_empty() {
-    numbers = Map.of(used, fragment => (fragment, @latest[Int(fragment)].number))
-    @published.push(Published { text: @text(:a), numbers })
-    expect reply.int_at("number") == @published.size
+  body = "\{\"periods\":[{listed.join(",")}]}"
+  expect admin().put("/accounts/{@id(member)}/authorization", body).status() == 204
+  @accounts[Int(member)].days = days
+}
+
+fn Model.toggle_role(edit self, member: Member, role: Role) {
+  edit account = @accounts[Int(member)]
+  if account.roles.has(role) {
+    account.roles.retain(held => held != role)
   } else {
-    expect reply.json_at("problems.circular") == names(circular)
-    expect reply.json_at("problems.unapproved") == names(unapproved)
-    expect reply.json_at("problems.unauthorized_warnings") == names(lapsed)
+    account.roles.push(role)
+  }
+
+  team.set_roles(account.person, account.roles)
+}
+
+// The order of the missing fragments isn't specified.
+fn read_problems(text: Str) -> Problems {
+  var problems = json.decode_strict<Problems>(text)
+  problems.missing.sort()
+  problems
+}
+
+// Without a member, it's the first administrator who asks.
+fn Model.publish(edit self, manual: Manual, member: Member? = none) {
+  path = "/manuals/{manual}/publications"
+  reply = if member is some(caller) { @post(caller, path) } else { admin().post(path, "") }
+  problems = @problems(manual)
+  if member is some(caller) and not @holds(caller, :admin) {
+    expect reply.text_at("code") == "wrong_role"
+  } else if problems
+      != Problems { missing: [], circular: [], unapproved: [], unauthorized_warnings: [] } {
+    expect reply.status() == 409 and read_problems(reply.json_at("problems")) == problems
+  } else {
+    used = @needed_by(manual).map(fragment => @used(fragment))
+    @published[Int(manual)].push(Published { text: @text(manual.root), used })
+    expect reply.int_at("number") == @published[Int(manual)].size
+    expect reply.int_at("published_by") == if member is some(caller) { @id(caller) } else { 1 }
   }
 }
+
+fn Model.act(edit self, action: Action) {
+  match action {
+    :write(change) => {
+      @write(change)
+      @compare_outdated(change.fragment)
+    }
+    :approve(member, fragment) => @approve(member, fragment, @revisions[Int(fragment)].size)
+    :approve_first_revision(member, fragment) => @approve(member, fragment, 1)
+    :authorize(member, periods) => @authorize(member, periods)
+    :toggle_role(member, role) => @toggle_role(member, role)
+    :publish_as(member, manual) => @publish(manual, member)
+    :next_day => {
+      move_clock(day)
+      @today += 1
+    }
+  }
+}
+
+// ## Comparing
 
 fn Model.compare_outdated(self, fragment: Fragment) {
-  reply = admin().get("/fragments/{fragment}/outdated")
-  carried = @published.last()?.numbers.get(fragment)
-  if carried is some(number) and number < @latest[Int(fragment)].number {
-    expect reply.int_at("items.size") == 1 and reply.int_at("items.0.revision") == number
-  } else {
-    expect reply.int_at("items.size") == 0
+  if @latest(fragment) is none { return }
+  (path, carriers) = ("/fragments/{fragment}/outdated", @carriers(fragment))
+  expect admin().get("{path}?include_superseded=true").json_at("items") == json.encode(carriers)
+  expect admin().get(path).json_at("items")
+    == json.encode(carriers.filter(carrier => not carrier.is_superseded))
+}
+
+fn Model.compare_manual(self, manual: Manual) {
+  expect read_problems(admin().get("/manuals/{manual}/problems").body) == @problems(manual)
+
+  path = "/manuals/{manual}/publications"
+  expect admin().get(path).int_at("items.size") == @published[Int(manual)].size
+  for at, published in @published[Int(manual)] {
+    expect admin().get("{path}/{at + 1}/text").body == published.text
+    shown = admin().get("{path}/{at + 1}")
+    expect shown.text_at("text") == published.text
+    expect shown.json_at("revisions") == json.encode(published.used)
   }
 }
 
-// It begins with a manual that's approved, in which a includes b, and b includes the warning c.
-fn set_up(people: [Person]) -> Model {
-  var model = Model {}
-  for person in people { authorize(person, "2027-01-01", "2027-03-02") }
-  starts: [(Fragment, Fragment?, Str)] = [
-    (:a, :b, `a1 {{b}}`),
-    (:b, :c, `b1 {{c}}`),
-    (:c, none, "c1 "),
-  ]
-  for (fragment, include, text) in starts {
-    is_warning = fragment == :c
-    write_fragment(people[0], fragment.name, text, is_warning)
-    model.latest.push(Revision { number: 1, author: :ann, include, is_warning, approvers: [] })
-    model.approve(people, :bo, fragment)
+fn reviewed(
+  author: Member,
+  fragment: Fragment,
+  includes: Inclusions,
+  mark: Bool? = none,
+) -> Action {
+  :write(Edit { author, fragment, includes, mark, is_reviewed: true })
+}
+
+// At first all three manuals are published, and they share the warning d. The kettle gets to it by
+// two paths, through the roots of the other two. Everyone writes and reviews, until tomorrow.
+fn set_up() -> Model {
+  roles: List<Role> = [:writer, :reviewer]
+  var model = Model {
+    accounts: Member.all.map(member => Account {
+      person: add_person(member.name, roles),
+      roles,
+      days: [],
+    }),
   }
 
-  add_manual(people[0], "m", "a")
-  model.try_to_publish()
+  for member in Member.all { model.authorize(member, [(-1, 1)]) }
+  model.act(reviewed(:ann, :a, [:b, :c]))
+  model.act(reviewed(:bo, :b, [:d]))
+  model.act(reviewed(:cy, :c, [:d, :d]))
+  model.act(reviewed(:ann, :d, [], mark: true))
+  for manual in reverse Manual.all {
+    add_manual(model.accounts[0].person, manual.name, manual.root.name)
+    model.publish(manual)
+  }
+
   model
 }
 
-test "the server agrees with a plain model" (actions: Actions) {
+// Returns how many publications each manual ends with.
+fn compare(steps: [(Action, Manual)]) -> List<Int> {
+  var model = set_up()
+  for (action, manual) in steps {
+    model.act(action)
+    model.publish(manual)
+  }
+
+  for fragment in Fragment.all { model.compare_outdated(fragment) }
+  for manual in Manual.all { model.compare_manual(manual) }
+  model.published.map(editions => editions.size)
+}
+
+test "the server agrees with a plain model" (steps: Steps) {
   set_time_limit(5m)
+  with_server(() => _ = compare(steps))
+}
+
+// Generated steps seldom mend what they break, so these stories do.
+
+test "a shared warning changes, and its manuals catch up one at a time" {
   with_server(() => {
-    people = Member.all.map(member => add_person(member.name, [:writer, :reviewer]))
-    var model = set_up(people)
-    for action in actions {
-      match action {
-        :revise(change) => {
-          model.revise(people, change)
-          model.compare_outdated(change.fragment)
-        }
-        :approve(member, fragment) => model.approve(people, member, fragment)
-        :authorize(member, days_left) => {
-          last_day = model.today + days_left
-          model.last_days[Int(member)] = last_day
-          date = if last_day < 0 { "2027-02-28" } else { "2027-03-{(last_day + 1).zero_pad(2)}" }
-          authorize(people[Int(member)], "2027-01-01", date)
-        }
-        :next_day => {
-          move_clock(day)
-          model.today += 1
-        }
-      }
+    expect compare([
+      (reviewed(:bo, :d, []), :toaster),
+      (reviewed(:ann, :b, []), :kettle),  // It still has the warning by its other path.
+      (reviewed(:ann, :d, [:e]), :iron),  // Refused, since e is missing.
+      (reviewed(:cy, :e, [:c]), :iron),   // Refused, since that's a loop.
+      (:approve(:bo, :e), :toaster),      // It no longer leads to the loop.
+      (reviewed(:cy, :e, [], mark: true), :iron),
+      (reviewed(:ann, :e, [], mark: false), :iron),
+    ]) == [3, 2, 3]
+  })
+}
 
-      model.try_to_publish()
-    }
-
-    for fragment in Fragment.all { model.compare_outdated(fragment) }
-    for at, published in model.published {
-      expect admin().get("/manuals/m/publications/{at + 1}/text").body == published.text
-    }
+test "a shared warning's approvers lose their roles and their dates, and get them back" {
+  with_server(() => {
+    expect compare([
+      (:toggle_role(:bo, :reviewer), :iron),  // Refused, since only bo approved the warning.
+      (:approve(:cy, :d), :kettle),
+      (:authorize(:cy, [(-1, -1), (1, 1)]), :toaster),  // Refused, between cy's periods.
+      (:next_day, :toaster),
+      (:next_day, :iron),                     // Refused, since everyone's dates have ended.
+      (:toggle_role(:bo, :reviewer), :iron),  // Refused still.
+      (:authorize(:bo, [(0, 0)]), :iron),
+      (:toggle_role(:ann, :admin), :kettle),
+      (:publish_as(:ann, :kettle), :kettle),
+    ]) == [2, 5, 2]
   })
 }
