@@ -111,5 +111,29 @@ pub Migrations is db.Schema {
       "publication",
       "revision_count = (select count(*) from used_revision where publication_id = publication.id)",
     ),
+    // Some queries find the latest revision by `latest`, and others by the highest number.
+    db_rules.always(
+      "latest_is_highest",
+      "fragment",
+      "latest = (select max(r.number) from revision r where r.fragment = fragment.name)",
+    ),
+    // With no gaps in the numbers, comparing each revision with the one before covers them all.
+    db_rules.on_insert(
+      "revision_follows_another",
+      "revision",
+      """
+        new.number = 1 or exists (
+          select 1 from revision r where r.fragment = new.fragment and r.number = new.number - 1)
+        """,
+    ),
+    db_rules.on_insert(
+      "warning_stays_marked",
+      "revision",
+      """
+        new.is_warning or not exists (
+          select 1 from revision r
+          where r.fragment = new.fragment and r.number = new.number - 1 and r.is_warning)
+        """,
+    ),
   ]
 }

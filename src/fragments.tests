@@ -62,6 +62,35 @@ test "a fragment can become a warning, and then stays one" {
   })
 }
 
+// One statement that adds a revision of "hot" and sets its `latest`, as a new route might.
+fn revise_hot(number: Int, latest: Int, is_warning: Bool = true) -> sql.Statement {
+  """
+    with moved as (update fragment set latest = {latest} where name = 'hot')
+    insert into revision (fragment, number, is_warning, author_id, includes, text)
+    values ('hot', {number}, {is_warning}, 2, array[]::text[], 'Fine.')
+    """
+}
+
+test "the database keeps a warning marked, and a fragment's latest revision its highest" {
+  with_server(() => {
+    ann = add_person("ann", [:writer])
+    write_fragment(ann, "hot", "Hot!", is_warning: true)
+    revise(ann, "hot", "Hotter!")
+
+    expect breaks_rule("warning_stays_marked", revise_hot(3, latest: 3, is_warning: false))
+    expect breaks_rule("revision_follows_another", revise_hot(4, latest: 4, is_warning: false))
+    expect breaks_rule("revision_follows_another", revise_hot(0, latest: 2))
+    expect breaks_rule("latest_is_highest", revise_hot(3, latest: 2))
+    expect breaks_rule("latest_is_highest", revise_hot(3, latest: 4))
+    expect breaks_rule("latest_is_highest", "update fragment set latest = 1")
+    expect breaks_rule("latest_is_highest", "insert into fragment values ('empty', 1)")
+    expect admin().get("/fragments/hot").int_at("number") == 2
+
+    expect team.refusal_of(revise_hot(3, latest: 3)) is none
+    expect admin().get("/fragments/hot").text_at("text") == "Fine."
+  })
+}
+
 test "writers who save at once each get a number of their own" {
   with_server(() => {
     writers = ["ann", "bo", "cy"].map(name => add_person(name, [:writer]))

@@ -69,11 +69,16 @@ pub fn add_manual(writer: Person, name: Str, root: Str) {
   expect writer.client.post("/manuals", body).status() == 201
 }
 
-// Whether this rule of the database's refuses a statement that goes round the routes.
-pub fn breaks_rule(rule: Str, statement: sql.Statement) -> Bool {
+// Sends a statement that goes round the routes. Returns the database's reason, if it's refused.
+pub fn refusal_of(statement: sql.Statement) -> Text? {
   with db.Pool = db.new_pool(), db.Db = test_db.of_scene() {
-    _ = db.execute(statement) catch e { return e.operator_message().contains(rule) }
+    _ = db.execute(statement) catch e { return "{e.operator_message()}" }
   }
 
-  false
+  none
+}
+
+// Whether it's this rule of the database's that refuses the statement.
+pub fn breaks_rule(rule: Str, statement: sql.Statement) -> Bool {
+  refusal_of(statement) is some(reason) and reason.contains(rule)
 }
