@@ -1,4 +1,5 @@
 // The tables, and the rules that the database keeps whichever route or program writes to it.
+import sql
 import server/db
 import server/db_rules
 import server/idempotency_sql
@@ -135,5 +136,54 @@ pub Migrations is db.Schema {
           where r.fragment = new.fragment and r.number = new.number - 1 and r.is_warning)
         """,
     ),
+    db.step("check_each_publication", check_each_publication),
   ]
 }
+
+// These rules are about the moment of publishing, since dates, roles and latest revisions change
+// afterward. They see the publication's whole list at the commit, and that can't grow later. A
+// fragment that was left off the list would escape both approval and the outdated search.
+//
+// As steps of db_rules, they would have all writers of the tables that they read take turns.
+// Serializable transactions don't need that.
+const check_each_publication: Sql = """
+  create function check_publication() returns trigger language plpgsql as $$
+  begin
+    if new.published_at <> now() then
+      raise check_violation using constraint = 'publication_is_dated_now';
+    end if;
+
+    if exists (
+      select 1 from used_revision u join revision r on r.id = u.revision_id
+      where u.publication_id = new.id and r.is_warning and not exists (
+        select 1 from authorized_period p join account a on a.id = p.reviewer_id
+        where p.reviewer_id = u.approved_by and 'reviewer' = any(a.roles)
+          and (new.published_at at time zone 'UTC')::date between p.first_day and p.last_day)
+    ) then
+      raise check_violation using constraint = 'warning_approver_is_authorized';
+    end if;
+
+    if exists (
+      select 1 from used_revision u join revision r on r.id = u.revision_id
+      join fragment f on f.name = r.fragment
+      where u.publication_id = new.id and r.number <> f.latest
+    ) then
+      raise check_violation using constraint = 'publication_uses_latest';
+    end if;
+
+    if exists (
+      with listed as (
+        select r.fragment, r.includes from used_revision u join revision r on r.id = u.revision_id
+        where u.publication_id = new.id)
+      select root from manual where name = new.manual
+      union all select unnest(includes) from listed
+      except select fragment from listed
+    ) then
+      raise check_violation using constraint = 'publication_lists_inclusions';
+    end if;
+
+    return null;
+  end $$;
+  create constraint trigger check_publication after insert on publication
+    deferrable initially deferred for each row execute function check_publication()
+  """

@@ -89,6 +89,29 @@ test "publications that race with each other and with a writer have only what wa
   })
 }
 
+test "a publication that races with the end of an authorization is whole, or is refused" {
+  with_server(() => {
+    rex = add_reviewer("rex")
+    add_ready_manual("kettle", add_person("ann", [:writer]), rex)
+    (what, body) = each(("roles", `{"roles":[]}`), ("authorization", `{"periods":[]}`))
+    (path, ending_turn) = ("/manuals/kettle/publications", each(0..3))
+    var replies = tasks.map_index(3, turn => {
+      if turn != ending_turn { return admin().post(path, "") }
+      admin().put("/accounts/{rex.id}/{what}", body)
+    })
+
+    expect replies.remove(ending_turn).status() == if what == "roles" { 200 } else { 204 }
+    expect replies.all(reply => reply.status() == 201 or reply.text_at("code") == "unpublishable")
+    expect admin().post(path, "").json_at("problems.unauthorized_warnings") == `["kettle"]`
+
+    published = replies.count(reply => reply.status() == 201)
+    expect admin().get(path).int_at("items.size") == published
+    for number in 1..=published {
+      expect admin().get("{path}/{number}").int_at("revisions.0.approved_by") == rex.id
+    }
+  })
+}
+
 test "whatever fails, a retry publishes once, and the publication is whole" {
   set_time_limit(5m)
   with_server(() => {

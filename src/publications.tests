@@ -72,6 +72,61 @@ test "the database refuses to change a publication" {
     )
     approve(rex, "extra", 1)
     expect breaks_rule("publication_is_whole", "insert into used_revision values (1, 4, {rex.id})")
+
+    // This refusal doesn't name its rule, so it's compared with a table that has none.
+    expect team.refusal_of("truncate publication cascade") is not none
+    expect team.refusal_of("truncate authorized_period cascade") is none
+  })
+}
+
+// One statement that publishes the kettle with these revisions, as a new route might. It credits
+// each to its first approver. The revisions of body, steps and hot have the ids 1, 2 and 3.
+fn publish_directly(revision_ids: List<Int>, days_ago: Int = 0) -> sql.Statement {
+  """
+    with added as (
+      insert into publication (manual, number, published_by, published_at, revision_count, text)
+      select 'kettle', count(*) + 1, 1, now() - {day * days_ago}, {revision_ids.size}, 'Text.'
+      from publication returning id
+    )
+    insert into used_revision
+    select added.id, revision_id, min(reviewer_id) from added, approval
+    where revision_id = any({revision_ids}) group by added.id, revision_id
+    """
+}
+
+test "the database refuses a warning whose approver isn't authorized on the day" {
+  with_server(() => {
+    (_, rex) = set_up_kettle()
+    _ = add_reviewer("sue")  // Someone else's dates don't help.
+    rule = "warning_approver_is_authorized"
+    authorize(rex, "2027-03-02", "2027-03-02")
+    move_clock(14h + 58m)
+    expect breaks_rule(rule, publish_directly([1, 2, 3]))
+
+    move_clock(2m)  // It's now just after midnight.
+    expect team.refusal_of(publish_directly([1, 2, 3])) is none
+    team.set_roles(rex, [:writer, :admin])
+    expect breaks_rule(rule, publish_directly([1, 2, 3]))
+
+    team.set_roles(rex, [:reviewer])
+    move_clock(day)
+    expect breaks_rule(rule, publish_directly([1, 2, 3]))
+    expect breaks_rule("publication_is_dated_now", publish_directly([1, 2, 3], days_ago: 1))
+    expect admin().get(publications).int_at("items.size") == 1
+  })
+}
+
+test "the database refuses a publication that leaves out a fragment, or has an older revision" {
+  with_server(() => {
+    (ann, rex) = set_up_kettle()
+    expect breaks_rule("publication_lists_inclusions", publish_directly([1, 2]))
+    expect breaks_rule("publication_lists_inclusions", publish_directly([2, 3]))
+
+    revise(ann, "hot", "Scalding!")
+    approve(rex, "hot", 2)
+    expect breaks_rule("publication_uses_latest", publish_directly([1, 2, 3]))
+    expect breaks_rule("publication_uses_latest", publish_directly([1, 2, 3, 4]))
+    expect team.refusal_of(publish_directly([1, 2, 4])) is none
   })
 }
 
