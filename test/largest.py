@@ -102,12 +102,15 @@ def longest(team):
 
 
 def densest(team):
-    """Nearly the most bytes, all of them different inclusions."""
+    """Nearly the most bytes, all of them different inclusions, and then all in one loop."""
     names = [str(at) for at in range(1420)]
     fragments = {name: "".join(map(include, names[at + 1:])) or "." for at, name in enumerate(names)}
     team.add_manual("0", fragments)
     assert not any(call(ADMIN, "GET", "/manuals/0/problems").values())
     assert "text would have" in refusal("0")["error"]
+
+    team.revise(names[-1], include("0"))
+    assert sorted(refusal("0")["problems"]["circular"], key=int) == names
 
 
 def busiest(team):
