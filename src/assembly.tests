@@ -15,7 +15,7 @@ fn release_of(texts: [Text]) -> Release {
     }
   }
 
-  Draft { root: "f0", parts, roster: Map(), day: Date.from_day_number(0) }.release()
+  Draft("f0", parts, Map(), Date.from_day_number(0)).release()
 }
 
 fn include(at: Int) -> Text { `{{` + "f{at}" + `}}` }

@@ -1,4 +1,5 @@
-// Follows chains of inclusions, to find the fragments that include themselves.
+// Follows chains of inclusions, to find the fragments that a manual needs, and those that include
+// themselves.
 import graph
 import ./release { Parts }
 import ./syntax { Name }
@@ -29,11 +30,29 @@ pub spec fn leads_to(parts: Parts, outer: Name, inner: Name) -> Bool {
   any chain: Chain { links(parts, chain.names, outer, inner) }
 }
 
+// A reader of the manual gets to this fragment.
+pub spec fn is_needed(parts: Parts, root: Name, name: Name) -> Bool {
+  name == root or leads_to(parts, root, name)
+}
+
 spec fn share_a_loop(parts: Parts, a: Name, b: Name) -> Bool {
   leads_to(parts, a, b) and leads_to(parts, b, a)
 }
 
-// ## Finding loops
+// ## Searching
+
+pub fn needed(parts: Parts, root: Name) -> Set<Name> {
+  claim every name: Name { result.has(name) == is_needed(parts, root, name) }
+
+  found = search_down(parts, root, Set())
+  prove every name: Name {
+    if leads_to(parts, root, name) { found.has(name) }
+  } by {
+    enters(parts, root, name, other => not found.has(other))
+  }
+
+  found
+}
 
 // The answer is right whatever the ranks are. They only make it fast: each search begins with
 // everything below its own loop settled, so it goes no further than that.

@@ -32,7 +32,7 @@ pub fn load(edit tx: Tx, root: Name, limits: Limits = Limits {}) -> Draft {
   }
 
   roster = authorizations.roster_of(edit tx, approver_ids.keys())
-  Draft { root, parts, roster, day: authorizations.today(edit tx) }
+  Draft(root, parts, roster, authorizations.today(edit tx))
 }
 
 data PartRow is Row {

@@ -1,7 +1,7 @@
 // Decides whether a manual may be published. It has no effects, and is given all of the facts.
 import json { Json }
 import time { Date }
-import ./chains { leads_to }
+import ./chains { is_needed, leads_to }
 import ./roster { Roster, is_authorized }
 import ./syntax { Name, Source }
 
@@ -16,19 +16,35 @@ pub data Part {
 
 pub type Parts = Map<Name, Part>
 
-// A manual as it stands on one day. `parts` has each fragment that exists and that `root` leads to.
-pub data Draft { root: Name, parts: Parts, roster: Roster, day: Date }
+// A manual as it stands on one day.
+pub type Draft {
+  pub readonly root: Name,
+  pub readonly parts: Parts,
+  pub readonly roster: Roster,
+  pub readonly day: Date,
+}
+  // So a fragment that the manual doesn't use can't hold it up, or be listed in its publication.
+  claim every name, _ in @parts { is_needed(@parts, @root, name) }
+
+// Keeps just the parts that the root leads to.
+pub fn Draft.new(root: Name, take parts: Parts, take roster: Roster, day: Date) -> Draft {
+  claim every name: Name {
+    result.parts.get(name) == if is_needed(parts, root, name) { parts.get(name) } else { none }
+  }
+
+  claim result.root == root and identical(result.roster, roster) and result.day == day
+
+  needed = chains.needed(parts, root)
+  spec given = parts
+  parts.retain((name, _) => needed.has(name))
+  proof chains.needs_are_kept(given, parts, root)
+  Draft { root, parts, roster, day }
+}
 
 // ## What the rules mean
 
-// A reader of the manual gets to this fragment.
-pub spec fn is_needed(parts: Parts, root: Name, name: Name) -> Bool {
-  name == root or leads_to(parts, root, name)
-}
-
 pub spec fn is_missing(draft: Draft, name: Name) -> Bool {
-  not draft.parts.has(name)
-    and (name == draft.root or any _, part in draft.parts { part.source.includes.has(name) })
+  is_needed(draft.parts, draft.root, name) and not draft.parts.has(name)
 }
 
 pub spec fn is_approved(part: Part) -> Bool {
@@ -45,13 +61,12 @@ pub spec fn has_authorized_approval(draft: Draft, part: Part) -> Bool {
 
 // Publishing takes one of these, and only this module can make one.
 pub type Release { pub readonly draft: Draft }
-  // Whatever a reader can get to from the root exists, and someone other than its author approved
-  // it.
+  // Its parts are exactly what a reader can get to from the root.
   claim every name: Name {
-    if is_needed(@draft.parts, @draft.root, name) {
-      @draft.parts.get(name) is some(part) and is_approved(part)
-    }
+    @draft.parts.has(name) == is_needed(@draft.parts, @draft.root, name)
   }
+  // Someone other than its author approved each of them.
+  claim every _, part in @draft.parts { is_approved(part) }
   // Someone who is authorized that day stands behind every warning.
   claim every _, part in @draft.parts {
     if part.is_warning { has_authorized_approval(@draft, part) }
@@ -138,5 +153,6 @@ fn Draft.missing(self) -> List<Name> {
     needed.extend(part.source.includes)
   }
 
+  proof chains.needs_are_included(@parts, @root)
   needed.keys().filter(name => not @parts.has(name))
 }

@@ -16,7 +16,7 @@ fn draft(parts: [(Name, Part)]) -> Draft {
     (current, [Period { first_day: day(0), last_day: day(10) }]),
     (lapsed, [Period { first_day: day(0), last_day: day(9) }]),
   ])
-  Draft { root: "a", parts: Map.of_pairs(parts), roster: reviewers, day: day(10) }
+  Draft("a", Map.of_pairs(parts), reviewers, day(10))
 }
 
 test "a lapsed approval does for ordinary text, but not for a warning" {
@@ -51,11 +51,12 @@ test "the fragments in a loop are named, and not those that only lead to one or 
   expect looped.problems().circular == ["b", "c", "e"]
 }
 
-test "in every draft of four fragments, those named as circular are those that reach themselves" {
-  names: List<Name> = ["a", "b", "c", "d"]
+test "among any four fragments, those named as circular are those that reach themselves" {
+  names: List<Name> = ["b", "c", "d", "e"]
+  root = part(`{{b}}{{c}}{{d}}{{e}}`)
   for edges in 0..1 << 16 {
     var reaches = List.filled_by(4, i => List.filled_by(4, j => ((edges >> (4 * i + j)) & 1) == 1))
-    var parts = List<(Name, Part)>()
+    var parts: List<(Name, Part)> = [("a", root)]
     for i in 0..4 {
       var text = "."
       for j in 0..4 {
@@ -76,6 +77,12 @@ test "in every draft of four fragments, those named as circular are those that r
     circular = draft(parts).problems().circular
     for i in 0..4 { expect circular.has(names[i]) == reaches[i][i] }
   }
+}
+
+test "a fragment that the root doesn't lead to is no part of a draft" {
+  stray = part(`{{a}}{{stray}}{{x}}`, [], is_warning: true)
+  released = draft([("stray", stray), ("b", part("Hi.")), ("a", part(`{{b}}`))]).release()
+  expect released.draft.parts.keys() == ["b", "a"]
 }
 
 test "a draft is released only if it has no problem of any kind" {

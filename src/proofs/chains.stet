@@ -105,6 +105,31 @@ proof fn first_link(parts: Parts, a: Name, b: Name) {
   }
 }
 
+// ## What a manual needs
+
+// Leaving out the parts that aren't needed breaks no chain from the root.
+pub proof fn needs_are_kept(given: Parts, kept: Parts, root: Name) {
+  require every name: Name {
+    if is_needed(given, root, name) { kept.get(name) == given.get(name) }
+  }
+
+  claim every name: Name {
+    if is_needed(given, root, name) { is_needed(kept, root, name) }
+  } by {
+    chains_join(kept)
+    enters(given, root, name, other => not is_needed(kept, root, other))
+  }
+}
+
+pub proof fn needs_are_included(parts: Parts, root: Name) {
+  require every name, _ in parts { is_needed(parts, root, name) }
+  claim every name: Name {
+    leads_to(parts, root, name) == any _, part in parts { part.source.includes.has(name) }
+  }
+
+  chains_join(parts)
+}
+
 // ## What a search finds
 
 spec fn has_all_included(parts: Parts, found: Set<Name>, skipped: Set<Name>) -> Bool {
