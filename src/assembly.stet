@@ -44,6 +44,13 @@ pub fn assemble(release: Release, max_bytes: Size) -> Text? {
   claim (result is not none) == (whole.size <= max_bytes)
   claim if result is some(text) { text == whole }
 
+  // Nothing is left out or cut short, so neither is a warning.
+  claim every name, _ in release.draft.parts {
+    if result is some(text) { text.bytes.contains(full_text(release, name)) }
+  } by {
+    has_every_part(release)
+  }
+
   draft = release.draft
   var output = "", written = Map<Name, (Size, Size)>()
   var stack: List<Open> = [

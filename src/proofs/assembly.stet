@@ -51,6 +51,52 @@ proof fn fewer_pass(names: [Name], strict: fn(Name) -> Bool, loose: fn(Name) -> 
   }
 }
 
+// ## Nothing is left out
+
+proof fn has_every_part(release: Release) {
+  spec whole = full_text(release, release.draft.root)
+  claim every name, _ in release.draft.parts { whole.contains(full_text(release, name)) }
+
+  (parts, root) = (release.draft.parts, release.draft.root)
+  prove appears_at(whole, whole, 0)
+  prove every outer: Name {
+    every inner: Name {
+      if chains.includes(parts, outer, inner) and whole.contains(full_text(release, outer)) {
+        whole.contains(full_text(release, inner))
+      }
+    }
+  } by {
+    has_included_text(release, parts[outer].source.text, inner)
+    contains_in_turn(whole, full_text(release, outer), full_text(release, inner))
+  }
+
+  prove every name, _ in parts { whole.contains(full_text(release, name)) } by {
+    chains.enters(parts, root, name, other => not whole.contains(full_text(release, other)))
+  }
+}
+
+proof fn has_included_text(release: Release, text: [u8], name: Name) {
+  require has_inclusion(text, name)
+  decreases text.size
+  claim expanded(release, text).contains(full_text(release, name))
+
+  (all, rest) = (expanded(release, text), expanded(release, after_first(text)))
+  if starts_with_inclusion(text) and first_name(text) == name {
+    prove appears_at(all, full_text(release, name), 0)
+  } else {
+    has_included_text(release, after_first(text), name)
+    prove appears_at(all, rest, all.size - rest.size)
+    contains_in_turn(all, rest, full_text(release, name))
+  }
+}
+
+proof fn contains_in_turn(a: [u8], b: [u8], c: [u8]) {
+  require a.contains(b), b.contains(c)
+  claim a.contains(c)
+
+  if a.find_bytes(b) is some(i) and b.find_bytes(c) is some(j) { prove appears_at(a, c, i + j) }
+}
+
 // ## Where the open fragments are in the whole text
 
 spec fn end_of(release: Release, open: Open) -> Int {

@@ -56,7 +56,7 @@ pub spec fn is_link(parts: Parts, a: Name, b: Name, outer: Name, inner: Name) ->
 }
 
 // A chain that ends in a group of fragments, and starts outside it, has a link that enters it.
-proof fn enters(parts: Parts, a: Name, b: Name, is_inside: fn(Name) -> Bool) {
+pub proof fn enters(parts: Parts, a: Name, b: Name, is_inside: fn(Name) -> Bool) {
   claim if leads_to(parts, a, b) and not is_inside(a) and is_inside(b) {
     any outer: Name {
       any inner: Name {
