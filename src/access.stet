@@ -13,6 +13,7 @@ import server/row
 import server/row_ids { Id }
 import server/tables
 import server/verbs
+import ./release { Release }
 
 // ## Callers
 
@@ -147,7 +148,9 @@ pub Publications is row_ids.Table {
 
 pub fn publications() -> sql.Rows<Publications> { Publications.rows().read_only() }
 
-pub fn edit_publications(_: Admin) -> sql.Writable<Publications, sql.Everyone> {
+// It takes a release too, so that no route can publish without deciding that it may. The database
+// doesn't look for loops.
+pub fn edit_publications(_: Admin, _: Release) -> sql.Writable<Publications, sql.Everyone> {
   Publications.rows()
 }
 

@@ -43,6 +43,15 @@ const summary_columns: Sql = "id, manual, number, published_by, published_at"
 
 // The checks and the save are one serializable transaction, so what's saved is what was checked.
 fn publish(admin: Admin, edit tx: Tx, name: Name) -> Created<Summary> {
+  // What's saved under the manual's name is the draft that was read for its root.
+  claim before save(_, _, manual, saved) {
+    manual == name
+      and last drafts.load(_, top, _) returned loaded
+      and identical(saved.draft, loaded)
+      and last manuals.find(_, name) returned found
+      and found.root == top
+  }
+
   root = manuals.find(edit tx, name).root
   draft = drafts.load(edit tx, root)
   checked = draft.release() catch problems { fail refusals.unpublishable(problems) }
@@ -64,7 +73,8 @@ fn save(admin: Admin, edit tx: Tx, manual: Name, checked: Release) -> Summary {
   )
   draft = checked.draft
   saved = row.required(tx.execute_one<Summary>("""
-    insert into {access.edit_publications(admin)} (manual, number, published_by, revision_count, text)
+    insert into {access.edit_publications(admin, checked)}
+      (manual, number, published_by, revision_count, text)
     values ({manual}, {number}, {admin.id}, {draft.parts.size}, {text}) returning {summary_columns}
     """))
 
