@@ -1,5 +1,6 @@
 import keys
 import server/scenarios { anonymous }
+import server/two_worlds
 import ./team { add_person, admin, test_keys, with_server, with_token }
 
 with scenarios
@@ -31,6 +32,25 @@ test "a token works until it's replaced or revoked" {
     expect admin().delete("/accounts/{ann.id}/token").status() == 204
     expect renewed.get("/accounts").status() == 401
     expect admin().post("/accounts/99/token", "").status() == 404
+  })
+}
+
+// Whoever learned someone's token could approve their own work in that person's name.
+test "no reply to anyone else depends on a person's token" {
+  set_time_limit(5m)
+  two_worlds.run(with_server, worlds => {
+    (ann, bo) = (add_person("ann", [:writer, :reviewer]), add_person("bo", [:writer, :reviewer]))
+    for person in [ann, bo] { team.authorize(person, "2027-01-01", "2027-12-31") }
+    team.write_fragment(ann, "hot", "Hot!", is_warning: true)
+    team.approve(bo, "hot", 1)
+    team.add_manual(ann, "kettle", "hot")
+    expect admin().post("/manuals/kettle/publications", "").status() == 201
+
+    _ = worlds.secretly(
+      owner: ann.client,
+      outsiders: [bo.client, anonymous()],
+      () => admin().post("/accounts/{ann.id}/token", ""),
+    )
   })
 }
 

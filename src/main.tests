@@ -52,9 +52,12 @@ fn set_up_team(name: Str) -> Customer {
     ],
     never_changes: [
       ([reviewer.client, reader.client], "select * from revision"),
+      ([reviewer.client, reader.client], "select * from fragment"),
       ([reviewer.client, reader.client], "select * from manual"),
       ([writer.client, reader.client], "select * from approval"),
       ([writer.client, reviewer.client, reader.client], "select * from publication"),
+      ([writer.client, reviewer.client, reader.client], "select account::text from account"),
+      ([writer.client, reviewer.client, reader.client], "select p::text from authorized_period p"),
     ],
   }
 }
