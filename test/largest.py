@@ -72,13 +72,23 @@ def refusal(manual):
     return call(ADMIN, "POST", f"/manuals/{manual}/publications", None, 409)
 
 
+def publish_while_others_write(team, manual):
+    """A long publication and saves of unrelated fragments mustn't shut each other out."""
+    with ThreadPoolExecutor(1) as pool:
+        publishing, saved = pool.submit(publish, manual), 0
+        while not publishing.done():
+            team.add_warning(f"unrelated-{saved}", "Hot!")
+            saved += 1
+        return publishing.result()
+
+
 def deepest(team):
     """One chain that has the most fragments, with the longest names, and nearly the most bytes."""
     names, words = [f"{at:064}" for at in range(MAX_FRAGMENTS)], "x" * 732
     root, last = names[0], names[-1]
     chain = {outer: words + include(inner) for outer, inner in zip(names, names[1:])}
     team.add_manual(root, chain | {last: "Hot!"})
-    published = publish(root)
+    published = publish_while_others_write(team, root)
     assert published["text"] == words * (MAX_FRAGMENTS - 1) + "Hot!"
     assert len(published["revisions"]) == MAX_FRAGMENTS
 
