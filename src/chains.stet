@@ -95,7 +95,6 @@ fn loops_through(parts: Parts, start: Name, skipped: Set<Name>) -> Set<Name> {
   found = search_up(parts, start, below)
   proof loop_is_below(parts, start, skipped, below)
   proof loop_is_above(parts, start, below, found)
-  proof chains_join(parts)
   found
 }
 

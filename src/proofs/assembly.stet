@@ -67,7 +67,6 @@ proof fn has_every_part(release: Release) {
     }
   } by {
     has_included_text(release, parts[outer].source.text, inner)
-    contains_in_turn(whole, full_text(release, outer), full_text(release, inner))
   }
 
   prove every name, _ in parts { whole.contains(full_text(release, name)) } by {
@@ -80,21 +79,11 @@ proof fn has_included_text(release: Release, text: [u8], name: Name) {
   decreases text.size
   claim expanded(release, text).contains(full_text(release, name))
 
-  (all, rest) = (expanded(release, text), expanded(release, after_first(text)))
   if starts_with_inclusion(text) and first_name(text) == name {
-    prove appears_at(all, full_text(release, name), 0)
+    prove appears_at(expanded(release, text), full_text(release, name), 0)
   } else {
     has_included_text(release, after_first(text), name)
-    prove appears_at(all, rest, all.size - rest.size)
-    contains_in_turn(all, rest, full_text(release, name))
   }
-}
-
-proof fn contains_in_turn(a: [u8], b: [u8], c: [u8]) {
-  require a.contains(b), b.contains(c)
-  claim a.contains(c)
-
-  if a.find_bytes(b) is some(i) and b.find_bytes(c) is some(j) { prove appears_at(a, c, i + j) }
 }
 
 // ## Where the open fragments are in the whole text
