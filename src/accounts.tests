@@ -22,8 +22,8 @@ test "the administrator adds accounts, each with a name of its own" {
 
 test "a token works until it's replaced or revoked" {
   with_server(() => {
-    ann = add_person("ann", [])
-    expect ann.client.get("/accounts").text_at("items.1.name") == "ann"
+    (al, ann, bo) = (add_person("al", []), add_person("ann", []), add_person("bo", []))
+    expect ann.client.get("/accounts").text_at("items.2.name") == "ann"
 
     renewed = with_token("ann", admin().post("/accounts/{ann.id}/token", "").text_at("token"))
     expect ann.client.get("/accounts").status() == 401
@@ -31,6 +31,7 @@ test "a token works until it's replaced or revoked" {
 
     expect admin().delete("/accounts/{ann.id}/token").status() == 204
     expect renewed.get("/accounts").status() == 401
+    for other in [al, bo] { expect other.client.get("/accounts").status() == 200 }
     expect admin().post("/accounts/99/token", "").status() == 404
   })
 }

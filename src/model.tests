@@ -301,6 +301,14 @@ fn Model.compare_outdated(self, fragment: Fragment) {
     == json.encode(carriers.filter(carrier => not carrier.is_superseded))
 }
 
+fn Model.compare_approvals(self, fragment: Fragment) {
+  for revision in @revisions[Int(fragment)] {
+    reply = admin().get("/fragments/{fragment}/revisions/{revision.number}/approvals")
+    ids = List.filled_by(reply.int_at("items.size"), at => reply.int_at("items.{at}.reviewer_id"))
+    expect ids == revision.approvers.map(member => @id(member)).sorted()
+  }
+}
+
 fn Model.compare_manual(self, manual: Manual) {
   expect read_problems(admin().get("/manuals/{manual}/problems").body) == @problems(manual)
 
@@ -356,7 +364,11 @@ fn compare(steps: [(Action, Manual)]) -> List<Int> {
     model.publish(manual)
   }
 
-  for fragment in Fragment.all { model.compare_outdated(fragment) }
+  for fragment in Fragment.all {
+    model.compare_outdated(fragment)
+    model.compare_approvals(fragment)
+  }
+
   for manual in Manual.all { model.compare_manual(manual) }
   model.published.map(editions => editions.size)
 }
@@ -395,5 +407,17 @@ test "a shared warning's approvers lose their roles and their dates, and get the
       (:toggle_role(:ann, :admin), :kettle),
       (:publish_as(:ann, :kettle), :kettle),
     ]) == [2, 5, 2]
+  })
+}
+
+test "every inclusion and every period counts, and the earliest approval is the one that's used" {
+  with_server(() => {
+    expect compare([
+      (reviewed(:cy, :e, []), :iron),
+      (reviewed(:bo, :b, [:d, :c, :e]), :toaster),
+      (:approve(:ann, :b), :toaster),  // It's after cy's, though ann has the older account.
+      (:authorize(:bo, [(0, 0), (2, 2)]), :iron),
+      (:authorize(:bo, [(2, 2), (0, 0)]), :iron),
+    ]) == [4, 1, 3]
   })
 }
