@@ -57,6 +57,12 @@ pub spec fn has_authorized_approval(draft: Draft, part: Part) -> Bool {
   }
 }
 
+pub spec fn is_at_fault(draft: Draft, name: Name) -> Bool {
+  if leads_to(draft.parts, name, name) { return true }
+  part = draft.parts.get(name) else return is_missing(draft, name)
+  not is_approved(part) or part.is_warning and not has_authorized_approval(draft, part)
+}
+
 // ## A draft that may be published
 
 // Publishing takes one of these, and only this module can make one.
@@ -78,9 +84,21 @@ pub type Release { pub readonly draft: Draft }
 pub fn Draft.release(take self) -> Release {
   claim succeeds == (old self).problems().is_empty()
   claim if succeeds { identical(result.draft, old self) }
+  claim if fails Problems(named) { named == (old self).problems() }
+
+  // A sound manual is never refused.
+  claim if fails {
+    any name: Name { is_at_fault(old self, name) }
+  }
 
   problems = @problems()
-  if not problems.is_empty() { fail problems }
+  if not problems.is_empty() {
+    spec listed =
+      problems.missing + problems.circular + problems.unapproved + problems.unauthorized_warnings
+    prove is_at_fault(self, listed[0])
+    fail problems
+  }
+
   Release { draft: self }
 }
 
