@@ -16,6 +16,8 @@
 5. No manual is published if one of its fragments includes itself through any chain. A refusal names the fragments at fault.
 6. When a warning changes, every published manual that still carries an older revision is found.
 7. Only writers write, only reviewers approve, and only administrators publish or change who may do what.
+8. A publication's text is its root's with each inclusion replaced, and it lists exactly the revisions in that text.
+9. Nobody is shown a token, apart from the administrator who issues it.
 
 ## Other rules
 - A revision may include a fragment that doesn't exist yet, or one that leads back to it. Only publishing refuses those.
@@ -25,4 +27,5 @@
 - Setting a reviewer's dates replaces all of their earlier ones, which aren't kept.
 - The first administrator's roles can't be changed, and it has no token but ADMIN_TOKEN.
 - Nothing is renamed or deleted: not an account, a fragment or a manual. A manual keeps its root.
+- A publication credits each revision to its earliest approver, and a warning to the earliest who is authorized that day.
 - Publishing a manual that hasn't changed makes another publication.
