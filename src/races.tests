@@ -1,0 +1,133 @@
+// Holds a request up while something that it relies on is taken away. Once that has been answered,
+// people act on it, so the request mustn't save anything afterward.
+import keys
+import tasks
+import server/db
+import server/scenarios { Call, Reply, served_routes, wait }
+import server/test_db
+import ./team {
+  Person, add_manual, add_person, add_reviewer, admin, approve, authorize, test_keys, with_server,
+  write_fragment,
+}
+
+with scenarios
+with Keys, keys.KeyChecks = test_keys()
+
+// A request waits for its own body, or it's checked and then waits to save.
+type Pause = before_it_begins | before_it_saves
+
+// The next statement that writes to any table waits, before it changes a row. Later ones don't.
+fn hold_up_next_save(time: Duration) {
+  with db.Pool = db.new_pool(), db.Db = test_db.of_scene() {
+    _ = db.execute("""
+      do $$ declare name text; begin
+        create sequence saves;
+        create function hold_up() returns trigger language plpgsql as 'begin
+          if nextval(''saves'') = 1 then perform pg_advisory_xact_lock(1); end if;
+          return null;
+        end';
+        for name in select tablename from pg_tables
+            where schemaname = 'public' and not starts_with(tablename, 'st_') loop
+          execute format(
+            'create trigger hold_up before insert or update or delete on %I execute function hold_up()',
+            name);
+        end loop;
+      end $$
+      """)
+    db.snapshot(tx => {
+      _ = tx.one<Int>("select 1 from pg_advisory_xact_lock(1)")
+      _ = Timer.sleep(time)
+    })
+  }
+}
+
+fn saved_rows() -> List<List<Text?>> {
+  test_db.rows("""
+    select t::text from account t union all select t::text from authorized_period t
+    union all select t::text from revision t union all select t::text from approval t
+    union all select t::text from manual t union all select t::text from publication t order by 1
+    """)
+}
+
+// Returns the request's reply. Both pauses are under 3 s, after which the server library would
+// sign the caller in again.
+fn race(request: Call, pause: Pause, take_away: concurrent fn()) -> Reply {
+  send_duration = if pause == :before_it_begins { 2s } else { 0s }
+  (reply, _, rows_when_answered) = tasks.all(
+    () => {
+      wait(100ms)
+      sent_at = Clock.monotonic()
+      late_reply = Call { ..request, send_duration }.send()
+      expect Clock.monotonic() - sent_at > 1s
+      late_reply
+    },
+    () => if pause == :before_it_saves { hold_up_next_save(2s) },
+    () => {
+      wait(1s)
+      take_away()
+      saved_rows()
+    },
+  )
+
+  expect saved_rows() == rows_when_answered
+  reply
+}
+
+// ## The caller's own access
+
+// Each route that writes, with a request that works for someone who holds every role.
+const writes: List<(Text, Text, Text)> = [
+  ("POST", "/accounts", `{"name":"bo","roles":["admin"]}`),
+  ("PUT", "/accounts/:id/roles", `{"roles":["admin"]}`),
+  ("POST", "/accounts/:id/token", `{      }`),
+  ("DELETE", "/accounts/:id/token", `{      }`),
+  ("PUT", "/accounts/:id/authorization", `{"periods":[]}`),
+  ("POST", "/fragments", `{"name":"cold","is_warning":false,"text":"Cold."}`),
+  ("POST", "/fragments/:name/revisions", `{"text":"Hotter!"}`),
+  ("POST", "/fragments/:name/revisions/:number/approvals", `{      }`),
+  ("POST", "/manuals", `{"name":"iron","root":"hot"}`),
+  ("POST", "/manuals/:name/publications", `{      }`),
+]
+
+test "every route that writes is raced" {
+  with_server(() => {
+    expect Set.of(served_routes().filter(((method, _)) => method != "GET"))
+      == Set.of(writes.map(((method, pattern, _)) => (copy method, copy pattern)))
+  })
+}
+
+type Loss = token_revoked | token_replaced | roles | dates
+
+fn inflict(loss: Loss, person: Person) {
+  path = "/accounts/{person.id}"
+  match loss {
+    :token_revoked => expect admin().delete("{path}/token").status() == 204
+    :token_replaced => expect admin().post("{path}/token", "").status() == 201
+    :roles => team.set_roles(person, [])
+    :dates => authorize(person, "2026-01-01", "2026-12-31")
+  }
+}
+
+test "nothing is saved for a caller after they've lost the access that it needs" {
+  set_time_limit(5m)
+  (method, pattern, body) = writes[each(0..writes.size)]
+  (loss, pause) = (each(Loss.all), each(Pause.all))
+  if loss == :dates and not pattern.ends_with("/approvals") { return }  // Nothing else needs them.
+
+  with_server(() => {
+    (ann, rex) = (add_person("ann", [:writer]), add_reviewer("rex"))
+    write_fragment(ann, "hot", "Hot!", is_warning: true)
+    approve(rex, "hot", 1)
+    add_manual(ann, "hot", "hot")
+    eve = add_person("eve", [:writer, :reviewer, :admin])
+    authorize(eve, "2027-01-01", "2027-12-31")
+
+    path = pattern.replace(":id", "{rex.id}").replace(":name", "hot").replace(":number", "1")
+    reply = race(eve.client.new_request(method, path, body), pause, () => inflict(loss, eve))
+    expect match (pause, loss) {
+      (:before_it_saves, _) => reply.status() is 200 | 201 | 204
+      (_, :token_revoked | :token_replaced) => reply.status() == 401
+      _ => reply.status() == 403
+    }
+  })
+}
