@@ -18,12 +18,14 @@
 7. Only writers write, only reviewers approve, and only administrators publish or change who may do what.
 8. A publication's text is its root's with each inclusion replaced, and it lists exactly the revisions in that text.
 9. Nobody is shown a token, apart from the administrator who issues it.
+10. Once a token, a role or a reviewer's dates have been taken away, nothing more is saved on the strength of them, even by a request that had already begun.
 
 ## Other rules
 - A revision may include a fragment that doesn't exist yet, or one that leads back to it. Only publishing refuses those.
 - A fragment that has been marked as a warning can't be unmarked. Marking one takes a new revision, and so a new approval.
 - An approval can't be withdrawn. Save a new revision instead.
 - A reviewer who loses the role is no longer authorized, whatever their dates. Revoking only their token doesn't end their authorization.
+- One account's writes take turns. Taking away its token or a role waits for those that are ahead in the queue. A read that has begun may still finish.
 - Setting a reviewer's dates replaces all of their earlier ones, which aren't kept.
 - The first administrator's roles can't be changed, and it has no token but ADMIN_TOKEN.
 - Nothing is renamed or deleted: not an account, a fragment or a manual. A manual keeps its root.

@@ -28,59 +28,84 @@ pub const first_admin_id = 1
 // Roles have no ranks, so every caller gets this one, and `admit` reads their roles.
 const no_rank = 0
 
+// An account, and the stored token that it signed in with. The first administrator has none.
+pub type Bearer { account_id: Int, token_hash: List<u8>? }
+
 data TokenOwner is Row { id: Int }
 
 // The first administrator's token is a setting. Every other is stored, as its hash.
-pub fn sign_in(request: http.SignInRequest, admin_token: keys.Key) -> auth.SignIn<Text> {
+pub fn sign_in(request: http.SignInRequest, admin_token: keys.Key) -> auth.SignIn<Bearer> {
   proof = auth.verify_key("ADMIN_TOKEN", request.bearer(), admin_token) catch e {
     return auth.key_unavailable(e)
   }
 
   if proof is not none {
-    return auth.by_proof_lookup(proof, _ => :found("{first_admin_id}", no_rank))
+    first_admin = Bearer { account_id: first_admin_id, token_hash: none }
+    return auth.by_proof_lookup_with_id(proof, _ => :found(first_admin, no_rank), account_of)
   }
 
-  auth.by_hash(request.bearer(), hash => {
-    owner = Accounts.whole().find_by_token<TokenOwner>("token_hash", hash) else return :unknown
-    :found("{owner.id}", no_rank)
-  })
+  auth.by_hash_with_id(request.bearer(), find_bearer, account_of)
 }
 
-// Returns the caller's account id, or fails with 403. It reads the roles in the request's own
-// transaction, so one that has been taken away can't be used.
-fn id_if_holding(caller: SignedIn<Text>, edit tx: Tx, role: Role) -> Int {
-  id = caller.id.to_int() else panic("sign_in only returns account ids")
-  roles = row.required(tx.one<List<Role>>("select roles from {accounts()} where id = {id}"))
+fn find_bearer(take hash: [u8; 32]) -> auth.LookupResult<Bearer> {
+  owner = Accounts.whole().find_by_token<TokenOwner>("token_hash", hash) else return :unknown
+  :found(Bearer { account_id: owner.id, token_hash: copy hash[..] }, no_rank)
+}
+
+fn account_of(bearer: Bearer) -> Text { "{bearer.account_id}" }
+
+// Returns the caller's account id. Fails with 401 if their token has ended since they signed in,
+// and with 403 if they don't hold the role.
+//
+// The account stays locked until the commit, so taking either away waits for this request. That
+// makes one account's writes take turns. A shared lock wouldn't, but Postgres lets those jump the
+// queue, so a busy caller could keep their own removal waiting.
+fn id_if_holding(caller: SignedIn<Bearer>, edit tx: Tx, role: Role) -> Int {
+  bearer = caller.id
+  account = Accounts.rows()
+    .where("id = {bearer.account_id} and token_hash is not distinct from {bearer.token_hash}")
+  found = if can_lock(edit tx) {
+    tx.one<List<Role>>("select roles from {account} for no key update")
+  } else {
+    tx.one<List<Role>>("select roles from {account}")
+  }
+
+  roles = found else fail error.new(401, "sign in to do this")
   if not roles.has(role) {
     fail error.forbidden("this needs the {role} role", code: "wrong_role")
   }
 
-  id
+  bearer.account_id
+}
+
+// Before a large body is read, its sender is admitted once more, in a transaction that only reads.
+fn can_lock(edit tx: Tx) -> Bool {
+  row.required(tx.one<Bool>("select current_setting('transaction_read_only') = 'off'"))
 }
 
 pub check Writer { pub readonly id: Int }
 
-pub Writer is verbs.Caller<Text> {
+pub Writer is verbs.Caller<Bearer> {
   checks = ["writer"]
-  fn admit(take by: SignedIn<Text>, _given: (), edit tx: Tx) -> Writer {
+  fn admit(take by: SignedIn<Bearer>, _given: (), edit tx: Tx) -> Writer {
     Writer { id: id_if_holding(by, edit tx, :writer) }
   }
 }
 
 pub check Reviewer { pub readonly id: Int }
 
-pub Reviewer is verbs.Caller<Text> {
+pub Reviewer is verbs.Caller<Bearer> {
   checks = ["reviewer"]
-  fn admit(take by: SignedIn<Text>, _given: (), edit tx: Tx) -> Reviewer {
+  fn admit(take by: SignedIn<Bearer>, _given: (), edit tx: Tx) -> Reviewer {
     Reviewer { id: id_if_holding(by, edit tx, :reviewer) }
   }
 }
 
 pub check Admin { pub readonly id: Int }
 
-pub Admin is verbs.Caller<Text> {
+pub Admin is verbs.Caller<Bearer> {
   checks = ["admin"]
-  fn admit(take by: SignedIn<Text>, _given: (), edit tx: Tx) -> Admin {
+  fn admit(take by: SignedIn<Bearer>, _given: (), edit tx: Tx) -> Admin {
     Admin { id: id_if_holding(by, edit tx, :admin) }
   }
 }
@@ -103,6 +128,11 @@ Periods is tables.Shared { name = "authorized_period" }
 
 pub fn periods() -> sql.Rows<Periods> { Periods.rows().read_only() }
 pub fn edit_periods(_: Admin) -> sql.Writable<Periods, sql.Everyone> { Periods.rows() }
+
+// Keeps the reviewer's dates from being replaced until this transaction commits.
+pub fn hold_periods(reviewer: Reviewer, edit tx: Tx) {
+  _ = tx.all<Int>("select id from {Periods.rows()} where reviewer_id = {reviewer.id} for share")
+}
 
 pub type Fragments {}
 Fragments is tables.Shared { name = "fragment" }

@@ -8,9 +8,9 @@ import server/http { Created, SignedIn }
 import server/owned
 import server/row_ids { Id }
 import server/verbs { Verbs }
-import ./access { Accounts, Admin, Role }
+import ./access { Accounts, Admin, Bearer, Role }
 
-pub fn add_routes(edit router: http.Router<Text>) {
+pub fn add_routes(edit router: http.Router<Bearer>) {
   router.read("GET /accounts", list_accounts)
   router.change("POST /accounts", add_account)
   router.change("PUT /accounts/:id/roles", set_roles)
@@ -25,7 +25,7 @@ type PersonName = Text where 1 <= it.char_count() <= 100
 data NewAccount is Json { name: PersonName, roles: Set<Role> }
 data Account is Json, Row { id: Id<Accounts>, name: Text, roles: List<Role> }
 
-fn list_accounts(_: SignedIn<Text>, paging: owned.Wanted<100>) -> Page<Account> {
+fn list_accounts(_: SignedIn<Bearer>, paging: owned.Wanted<100>) -> Page<Account> {
   db.page<Account>(access.accounts(), "id", paging.page())
 }
 

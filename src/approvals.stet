@@ -6,12 +6,12 @@ import server/db { Page, Tx }
 import server/http { Created, SignedIn }
 import server/owned
 import server/verbs { Verbs }
-import ./access { Reviewer }
+import ./access { Bearer, Reviewer }
 import ./authorizations
 import ./roster
 import ./syntax { Name }
 
-pub fn add_routes(edit router: http.Router<Text>) {
+pub fn add_routes(edit router: http.Router<Bearer>) {
   router.query("GET /fragments/:name/revisions/:number/approvals", list_approvals)
   router.change("POST /fragments/:name/revisions/:number/approvals", approve)
 }
@@ -28,7 +28,7 @@ fn find_revision(edit tx: Tx, name: Name, number: Int) -> Written {
 }
 
 fn list_approvals(
-  _: SignedIn<Text>,
+  _: SignedIn<Bearer>,
   edit tx: Tx,
   name: Name,
   number: Int,
@@ -45,6 +45,7 @@ fn approve(reviewer: Reviewer, edit tx: Tx, name: Name, number: Int) -> Created<
     fail error.forbidden("you can't approve a revision that you wrote", code: "own_revision")
   }
 
+  access.hold_periods(reviewer, edit tx)
   today = authorizations.today(edit tx)
   if not roster.authorizes(authorizations.roster_of(edit tx, [reviewer.id]), reviewer.id, today) {
     fail error.forbidden("you aren't authorized to approve today", code: "not_authorized")

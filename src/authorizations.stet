@@ -7,10 +7,10 @@ import server/db { Tx }
 import server/http { SignedIn }
 import server/row
 import server/verbs { Verbs }
-import ./access { Admin, Role }
+import ./access { Admin, Bearer, Role }
 import ./roster { Period, Roster }
 
-pub fn add_routes(edit router: http.Router<Text>) {
+pub fn add_routes(edit router: http.Router<Bearer>) {
   router.query("GET /accounts/:id/authorization", show_authorization)
   router.change("PUT /accounts/:id/authorization", set_authorization)
 }
@@ -21,7 +21,7 @@ fn require_account(edit tx: Tx, id: Int) {
   _ = error.found(tx.one<Int>("select id from {access.accounts()} where id = {id}"))
 }
 
-fn show_authorization(_: SignedIn<Text>, edit tx: Tx, id: Int) -> Authorization {
+fn show_authorization(_: SignedIn<Bearer>, edit tx: Tx, id: Int) -> Authorization {
   require_account(edit tx, id)
   periods = tx.all<Period>("""
     select first_day, last_day from {access.periods()} where reviewer_id = {id}

@@ -8,12 +8,12 @@ import server/owned
 import server/row
 import server/row_ids { Id }
 import server/verbs { Verbs }
-import ./access { Revisions, Writer }
+import ./access { Bearer, Revisions, Writer }
 import ./syntax { Name }
 
 const max_text_bytes = 200_000
 
-pub fn add_routes(edit router: http.Router<Text>) {
+pub fn add_routes(edit router: http.Router<Bearer>) {
   router.read("GET /fragments", list_fragments)
   router.read("GET /fragments/:name", show_latest)
   router.query("GET /fragments/:name/revisions", list_revisions)
@@ -48,11 +48,11 @@ data Summary is Json, Row {
   saved_at: Moment,
 }
 
-fn list_fragments(_: SignedIn<Text>, paging: owned.Wanted<100>) -> Page<Summary> {
+fn list_fragments(_: SignedIn<Bearer>, paging: owned.Wanted<100>) -> Page<Summary> {
   db.page<Summary>(latest_revisions(), "fragment", paging.page())
 }
 
-fn show_latest(_: SignedIn<Text>, name: Name) -> Revision {
+fn show_latest(_: SignedIn<Bearer>, name: Name) -> Revision {
   error.found(db.one<Revision>("select * from {latest_revisions()} where fragment = {name}"))
 }
 
@@ -67,7 +67,7 @@ pub fn latest_number(edit tx: Tx, name: Name) -> Int {
 }
 
 fn list_revisions(
-  _: SignedIn<Text>,
+  _: SignedIn<Bearer>,
   edit tx: Tx,
   name: Name,
   paging: owned.Wanted<100>,
@@ -76,7 +76,7 @@ fn list_revisions(
   tx.page<Summary>(access.revisions().where("fragment = {name}"), "number", paging.page())
 }
 
-fn show_revision(_: SignedIn<Text>, name: Name, number: Int) -> Revision {
+fn show_revision(_: SignedIn<Bearer>, name: Name, number: Int) -> Revision {
   error.found(
     db.one<Revision>(
       "select * from {access.revisions()} where fragment = {name} and number = {number}"

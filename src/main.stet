@@ -8,7 +8,7 @@ import system
 import server/config
 import server/db { Db }
 import server/http
-import ./access
+import ./access { Bearer }
 import ./accounts
 import ./database
 import ./outdated
@@ -19,7 +19,7 @@ import ./approvals
 import ./authorizations
 import ./fragments
 
-fn add_routes(edit router: http.Router<Text>) {
+fn add_routes(edit router: http.Router<Bearer>) {
   accounts.add_routes(edit router)
   fragments.add_routes(edit router)
   authorizations.add_routes(edit router)

@@ -8,12 +8,12 @@ import server/http { Created, SignedIn }
 import server/owned
 import server/row_ids { Id }
 import server/verbs { Verbs }
-import ./access { Manuals, Writer }
+import ./access { Bearer, Manuals, Writer }
 import ./drafts
 import ./release { Problems }
 import ./syntax { Name }
 
-pub fn add_routes(edit router: http.Router<Text>) {
+pub fn add_routes(edit router: http.Router<Bearer>) {
   router.read("GET /manuals", list_manuals)
   router.query("GET /manuals/:name", show_manual)
   router.change("POST /manuals", add_manual)
@@ -29,14 +29,14 @@ pub fn find(edit tx: Tx, name: Name) -> Manual {
   error.found(tx.one<Manual>("select id, name, root from {access.manuals()} where name = {name}"))
 }
 
-fn list_manuals(_: SignedIn<Text>, paging: owned.Wanted<100>) -> Page<Manual> {
+fn list_manuals(_: SignedIn<Bearer>, paging: owned.Wanted<100>) -> Page<Manual> {
   db.page<Manual>(access.manuals(), "name", paging.page())
 }
 
-fn show_manual(_: SignedIn<Text>, edit tx: Tx, name: Name) -> Manual { find(edit tx, name) }
+fn show_manual(_: SignedIn<Bearer>, edit tx: Tx, name: Name) -> Manual { find(edit tx, name) }
 
 // What would stop the manual from being published now.
-fn show_problems(_: SignedIn<Text>, edit tx: Tx, name: Name) -> Problems {
+fn show_problems(_: SignedIn<Bearer>, edit tx: Tx, name: Name) -> Problems {
   root = find(edit tx, name).root
   drafts.load(edit tx, root).problems()
 }

@@ -6,11 +6,11 @@ import server/db { Page, Tx }
 import server/http { SignedIn }
 import server/owned
 import server/verbs { Verbs }
-import ./access
+import ./access { Bearer }
 import ./fragments
 import ./syntax { Name }
 
-pub fn add_routes(edit router: http.Router<Text>) {
+pub fn add_routes(edit router: http.Router<Bearer>) {
   router.query("GET /fragments/:name/outdated", list_outdated)
 }
 
@@ -19,7 +19,7 @@ data Carrier is Json, Row { manual: Text, publication: Int, revision: Int, is_su
 data Filter is http.Query { include_superseded: Bool = false }
 
 fn list_outdated(
-  _: SignedIn<Text>,
+  _: SignedIn<Bearer>,
   edit tx: Tx,
   name: Name,
   filter: Filter,

@@ -10,7 +10,7 @@ import server/owned
 import server/row
 import server/row_ids { Id }
 import server/verbs { Verbs }
-import ./access { Admin, Publications }
+import ./access { Admin, Bearer, Publications }
 import ./assembly
 import ./drafts
 import ./manuals
@@ -20,7 +20,7 @@ import ./syntax { Name }
 
 const max_text_bytes = 8_000_000
 
-pub fn add_routes(edit router: http.Router<Text>) {
+pub fn add_routes(edit router: http.Router<Bearer>) {
   router.query("GET /manuals/:name/publications", list_publications)
   router.with(drafts.route_options, group => {
     group.change("POST /manuals/:name/publications", publish)
@@ -91,7 +91,7 @@ fn save(admin: Admin, edit tx: Tx, manual: Name, checked: Release) -> Summary {
 // ## Reading
 
 fn list_publications(
-  _: SignedIn<Text>,
+  _: SignedIn<Bearer>,
   edit tx: Tx,
   name: Name,
   paging: owned.Wanted<100>,
@@ -112,7 +112,7 @@ data Used is Json, Row {
 data Publication is Json { summary: format.Flat<Summary>, revisions: List<Used>, text: Text }
 data Stored is Row { summary: Summary, text: Text }
 
-fn show_publication(_: SignedIn<Text>, edit tx: Tx, name: Name, number: Int) -> Publication {
+fn show_publication(_: SignedIn<Bearer>, edit tx: Tx, name: Name, number: Int) -> Publication {
   stored = error.found(tx.one<Stored>("""
     select {summary_columns}, text from {access.publications()}
     where manual = {name} and number = {number}
@@ -125,7 +125,7 @@ fn show_publication(_: SignedIn<Text>, edit tx: Tx, name: Name, number: Int) -> 
   Publication { summary: format.Flat(stored.summary), revisions, text: stored.text }
 }
 
-fn show_text(_: SignedIn<Text>, name: Name, number: Int) -> http.Response {
+fn show_text(_: SignedIn<Bearer>, name: Name, number: Int) -> http.Response {
   http.text(
     200,
     error.found(

@@ -131,3 +131,17 @@ test "nothing is saved for a caller after they've lost the access that it needs"
     }
   })
 }
+
+test "of two administrators who revoke each other's tokens at once, one keeps theirs" {
+  with_server(() => {
+    rivals = [add_person("eve", [:admin]), add_person("ada", [:admin])]
+    statuses = tasks.map_index(2, i => {
+      rivals[i].client.delete("/accounts/{rivals[1 - i].id}/token").status()
+    })
+
+    expect statuses.sorted() == [204, 401]
+    for i, rival in rivals {
+      expect rival.client.get("/accounts").status() == if statuses[i] == 204 { 200 } else { 401 }
+    }
+  })
+}
