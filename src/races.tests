@@ -145,3 +145,30 @@ test "of two administrators who revoke each other's tokens at once, one keeps th
     }
   })
 }
+
+// ## What a publication relies on
+
+test "a manual with the old warning isn't published after the search for it has found none" {
+  with_server(() => {
+    (ann, rex) = (add_person("ann", [:writer]), add_reviewer("rex"))
+    write_fragment(ann, "hot", "Warm.", is_warning: true)
+    approve(rex, "hot", 1)
+    add_manual(ann, "kettle", "hot")
+
+    publishing = admin().new_request("POST", "/manuals/kettle/publications", "")
+    (_, _, found) = tasks.all(
+      () => hold_up_next_save(2s),
+      () => {
+        wait(100ms)
+        publishing.send()
+      },
+      () => {
+        wait(1s)
+        team.revise(ann, "hot", "Scalding!")
+        ann.client.get("/fragments/hot/outdated").body
+      },
+    )
+
+    expect ann.client.get("/fragments/hot/outdated").body == found
+  })
+}
