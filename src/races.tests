@@ -6,36 +6,39 @@ import server/db
 import server/scenarios { Call, Reply, served_routes, wait }
 import server/test_db
 import ./team {
-  Person, add_manual, add_person, add_reviewer, admin, approve, authorize, test_keys, with_server,
-  write_fragment,
+  Person, add_manual, add_person, add_reviewer, admin, approve, authorize, revise, test_keys,
+  with_server, write_fragment,
 }
 
 with scenarios
 with Keys, keys.KeyChecks = test_keys()
 
-// A request waits for its own body, or it's checked and then waits to save.
-type Pause = before_it_begins | before_it_saves
+// A request waits for its own body, or after the handler's checks, or after the database's.
+type Pause = before_it_begins | before_it_saves | before_it_commits
 
-// The next statement that writes to any table waits, before it changes a row. Later ones don't.
-fn hold_up_next_save(time: Duration) {
+// The next transaction that writes to any table waits at that point. Later ones don't.
+fn hold_up_next_write(pause: Pause, time: Duration) {
   with db.Pool = db.new_pool(), db.Db = test_db.of_scene() {
     _ = db.execute("""
       do $$ declare name text; begin
-        create sequence saves;
+        create sequence before_it_saves;
+        create sequence before_it_commits;
         create function hold_up() returns trigger language plpgsql as 'begin
-          if nextval(''saves'') = 1 then perform pg_advisory_xact_lock(1); end if;
+          if nextval(tg_argv[0]) = 1 then perform pg_advisory_xact_lock(hashtext(tg_argv[0])); end if;
           return null;
         end';
         for name in select tablename from pg_tables
             where schemaname = 'public' and not starts_with(tablename, 'st_') loop
-          execute format(
-            'create trigger hold_up before insert or update or delete on %I execute function hold_up()',
-            name);
+          execute format('
+            create trigger hold_up_save before insert or update or delete on %1$I
+              execute function hold_up(before_it_saves);
+            create constraint trigger hold_up_commit after insert or update or delete on %1$I
+              initially deferred for each row execute function hold_up(before_it_commits)', name);
         end loop;
       end $$
       """)
     db.snapshot(tx => {
-      _ = tx.one<Int>("select 1 from pg_advisory_xact_lock(1)")
+      _ = tx.one<Int>("select 1 from pg_advisory_xact_lock(hashtext({pause.name}))")
       _ = Timer.sleep(time)
     })
   }
@@ -49,7 +52,7 @@ fn saved_rows() -> List<List<Text?>> {
     """)
 }
 
-// Returns the request's reply. Both pauses are under 3 s, after which the server library would
+// Returns the request's reply. The pause is under 3 s, after which the server library would
 // sign the caller in again.
 fn race(request: Call, pause: Pause, take_away: concurrent fn()) -> Reply {
   send_duration = if pause == :before_it_begins { 2s } else { 0s }
@@ -61,7 +64,7 @@ fn race(request: Call, pause: Pause, take_away: concurrent fn()) -> Reply {
       expect Clock.monotonic() - sent_at > 1s
       late_reply
     },
-    () => if pause == :before_it_saves { hold_up_next_save(2s) },
+    () => if pause != :before_it_begins { hold_up_next_write(pause, 2s) },
     () => {
       wait(1s)
       take_away()
@@ -125,7 +128,7 @@ test "nothing is saved for a caller after they've lost the access that it needs"
     path = pattern.replace(":id", "{rex.id}").replace(":name", "hot").replace(":number", "1")
     reply = race(eve.client.new_request(method, path, body), pause, () => inflict(loss, eve))
     expect match (pause, loss) {
-      (:before_it_saves, _) => reply.status() is 200 | 201 | 204
+      (:before_it_saves | :before_it_commits, _) => reply.status() is 200 | 201 | 204
       (_, :token_revoked | :token_replaced) => reply.status() == 401
       _ => reply.status() == 403
     }
@@ -157,18 +160,57 @@ test "a manual with the old warning isn't published after the search for it has 
 
     publishing = admin().new_request("POST", "/manuals/kettle/publications", "")
     (_, _, found) = tasks.all(
-      () => hold_up_next_save(2s),
+      () => hold_up_next_write(:before_it_saves, 2s),
       () => {
         wait(100ms)
         publishing.send()
       },
       () => {
         wait(1s)
-        team.revise(ann, "hot", "Scalding!")
+        revise(ann, "hot", "Scalding!")
         ann.client.get("/fragments/hot/outdated").body
       },
     )
 
     expect ann.client.get("/fragments/hot/outdated").body == found
+  })
+}
+
+type Upset = new_revision(Text) | approver_loses(Loss)
+
+test "no publication appears after a change that would have had it refused" {
+  set_time_limit(5m)
+  upsets: List<Upset> = [
+    :new_revision("body"),
+    :new_revision("steps"),
+    :new_revision("hot"),
+    :approver_loses(:roles),
+    :approver_loses(:dates),
+  ]
+  (upset, pause) = (each(upsets), each(Pause.all))
+  with_server(() => {
+    (ann, sue, rex) = (add_person("ann", [:writer]), add_reviewer("sue"), add_reviewer("rex"))
+    for (name, text) in [("body", `{{steps}}`), ("steps", `Boil. {{hot}}`)] {
+      write_fragment(ann, name, text)
+      approve(sue, name, 1)
+    }
+
+    write_fragment(ann, "hot", "Hot!", is_warning: true)
+    approve(rex, "hot", 1)
+    add_manual(ann, "kettle", "body")
+
+    // Another administrator publishes, since one account's writes take turns.
+    boss = add_person("boss", [:admin])
+    publishing = boss.client.new_request("POST", "/manuals/kettle/publications", `{      }`)
+    reply = race(publishing, pause, () => match upset {
+      :new_revision(name) => revise(ann, name, "Changed.")
+      :approver_loses(loss) => inflict(loss, rex)
+    })
+
+    if pause == :before_it_commits {
+      expect reply.status() == 201
+    } else {
+      expect reply.text_at("code") == "unpublishable"
+    }
   })
 }
