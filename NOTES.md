@@ -14,7 +14,7 @@
 3. Nothing unapproved is published, however deeply it is nested.
 4. No safety warning is published without an approval from someone who is authorized that day.
 5. No manual is published if one of its fragments includes itself through any chain. A refusal names the fragments at fault.
-6. When a warning changes, every published manual that still carries an older revision is found.
+6. When a warning changes, every published manual that still carries an older revision is found. No more are published once the new revision has been saved.
 7. Only writers write, only reviewers approve, and only administrators publish or change who may do what.
 8. A publication's text is its root's with each inclusion replaced, and it lists exactly the revisions in that text.
 9. Nobody is shown a token, apart from the administrator who issues it.

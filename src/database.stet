@@ -137,6 +137,7 @@ pub Migrations is db.Schema {
         """,
     ),
     db.step("check_each_publication", check_each_publication),
+    db.step("anchor_each_publication", anchor_each_publication),
   ]
 }
 
@@ -186,4 +187,28 @@ const check_each_publication: Sql = """
   end $$;
   create constraint trigger check_publication after insert on publication
     deferrable initially deferred for each row execute function check_publication()
+  """
+
+// A serializable transaction may commit on what it read earlier, after a change to that has been
+// answered. So a publication locks the rows that it relies on as it commits. If one has changed, it
+// runs again, and a change that comes later waits for it.
+//
+// Accounts come first, since a writer locks their account before the fragment. Triggers run in the
+// order of their names, so all of this is before check_publication.
+const anchor_each_publication: Sql = """
+  create function anchor_publication() returns trigger language plpgsql as $$
+  declare
+    approver_ids bigint[] := array(
+      select distinct u.approved_by from used_revision u join revision r on r.id = u.revision_id
+      where u.publication_id = new.id and r.is_warning);
+  begin
+    perform from account where id = any(approver_ids) for share;
+    perform from authorized_period where reviewer_id = any(approver_ids) for share;
+    perform from used_revision u join revision r on r.id = u.revision_id
+      join fragment f on f.name = r.fragment
+      where u.publication_id = new.id for share of f;
+    return null;
+  end $$;
+  create constraint trigger anchor_publication after insert on publication
+    deferrable initially deferred for each row execute function anchor_publication()
   """
