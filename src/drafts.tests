@@ -47,3 +47,35 @@ test "a manual that's over a limit is refused, and never cut short" {
     expect parts_within(Limits { fragments: 3, bytes: 16 }) fails error.Error { status: 409, .. }
   })
 }
+
+// How many times the database searches the revisions, on the way to refusing the manual at f0.
+fn searches_to_refuse(limits: Limits) -> Int {
+  with db.Pool = db.new_pool(), db.Db = test_db.of_scene() {
+    db.snapshot(tx => {
+      before = searches_so_far(edit tx)
+      _ = load(edit tx, "f0", limits) catch error.Error { status: 409, .. } {
+        return searches_so_far(edit tx) - before
+      }
+
+      panic("the manual is over the limits")
+    })
+  }
+}
+
+fn searches_so_far(edit tx: Tx) -> Int {
+  tx.one<Int>("select seq_scan + idx_scan from pg_stat_xact_user_tables where relname = 'revision'")
+    else panic("there's a table of revisions")
+}
+
+fn include(at: Int) -> Text { `{{` + "f{at}" + `}}` }
+
+test "a manual whose root alone has too many bytes is refused without reading the rest" {
+  with_server(() => {
+    ann = add_person("ann", [:writer])
+    for at in 0..20 {
+      write_fragment(ann, "f{at}", List.filled_by(20, include).join(""))
+    }
+
+    expect searches_to_refuse(Limits { bytes: 10 }) < 20
+  })
+}
