@@ -79,3 +79,31 @@ test "a manual whose root alone has too many bytes is refused without reading th
     expect searches_to_refuse(Limits { bytes: 10 }) < 20
   })
 }
+
+type Shape = chain | star | tree | tangle
+
+table includes(shape: Shape, outer: Int, inner: Int) -> Bool {
+  :chain  | _ | _ => inner == outer + 1
+  :star   | _ | _ => outer == 0
+  :tree   | _ | _ => inner / 2 == outer
+  :tangle | _ | _ => true
+}
+
+test "whatever a manual's shape, the work of refusing it is bounded by the limit that it's over" {
+  (shape, count, bytes_each) = (each(Shape.all), 16, 128)
+  with_server(() => {
+    ann = add_person("ann", [:writer])
+    for outer in 0..count {
+      text = List.filled_by(count, at => if includes(shape, outer, at) { include(at) } else { "" })
+      write_fragment(ann, "f{outer}", text.join("").pad_end(bytes_each))
+    }
+
+    for allowed in 0..count {
+      for limits in [Limits { fragments: allowed }, Limits { bytes: allowed * bytes_each }] {
+        // One search finds a fragment's size, and one its inclusions. It takes one fragment more to
+        // pass the limit, and the database may look one further ahead.
+        expect searches_to_refuse(limits) <= 2 * (allowed + 2)
+      }
+    }
+  })
+}
