@@ -8,7 +8,7 @@ import ./authorizations
 import ./release { Draft, Part }
 import ./syntax { Name }
 
-// These bound the memory of one request. Nesting has no limit of its own.
+// These bound the memory and the work of one request. Nesting has no limit of its own.
 pub data Limits { fragments: Int = 10_000, bytes: Int = 8_000_000 }
 
 // For routes that load a draft, since the largest takes more than a request's usual share.
@@ -59,7 +59,8 @@ fn PartRow.part(self) -> Part {
 data Reached is Row { id: Int?, bytes: Int? }
 
 // `union` visits each name once, so a loop ends. Each lateral subquery is one lookup in an index,
-// which keeps a long chain from scanning the table at every level.
+// which keeps a long chain from scanning the table at every level. Postgres follows inclusions only
+// as their rows are asked for, so the search stops at the first name that's over a limit.
 fn find_revisions(edit tx: Tx, root: Name, limits: Limits) -> List<Int> {
   reached = tx.all<Reached>("""
     with recursive needed (name) as (
@@ -69,12 +70,19 @@ fn find_revisions(edit tx: Tx, root: Name, limits: Limits) -> List<Int> {
         select r.includes from {access.revisions()} r where r.fragment = needed.name
         order by r.number desc limit 1
       ) latest
+    ), sized as (
+      select latest.id, latest.bytes,
+        count(*) over so_far as total_names, sum(latest.bytes) over so_far as total_bytes
+      from needed left join lateral (
+        select r.id, octet_length(r.text) as bytes from {access.revisions()} r
+        where r.fragment = needed.name order by r.number desc limit 1
+      ) latest on true
+      window so_far as (rows unbounded preceding)
     )
-    select latest.id, latest.bytes
-    from (select name from needed limit {limits.fragments + 1}) listed left join lateral (
-      select r.id, octet_length(r.text) as bytes from {access.revisions()} r
-      where r.fragment = listed.name order by r.number desc limit 1
-    ) latest on true
+    select id, bytes from sized limit (
+      select total_names from sized
+      where total_names > {limits.fragments} or total_bytes > {limits.bytes} limit 1
+    )
     """)
 
   if reached.size > limits.fragments {
