@@ -1,12 +1,15 @@
 # Notes
 
 ## Open questions
+- **Is a fragment inside a warning a warning too?** Here it is one only if it is marked itself, so mark such fragments. If the warning is "Never exceed {{limit}} V." and an unmarked `limit` goes from 50 to 500, that is published even if its only approver is no longer authorized. Asking about the warning finds no outdated manuals, though asking about `limit` does. The alternative is to treat all that a warning includes as part of it, which would refuse more manuals.
 - **Do a reviewer's dates limit all approving?** The spec says "still authorized", so here they do: nobody approves anything on a day outside their dates. On the day of publishing, only the approvers of warnings are looked at again.
 - **Whose day is "that day"?** It is the day in UTC.
-- **Is a fragment inside a warning a warning too?** Here it is one only if it is marked itself. So changing it needs an approval, but not a new approval of the warning around it. Mark such fragments as warnings.
 - **What if a fragment's newest revision is unapproved and an older one is approved?** Publishing is refused. Falling back would quietly print a warning that someone has since corrected.
 - **Which manuals "still carry" an older revision?** Those whose latest publication has it, counted from when the newer revision is saved, approved or not. Superseded publications are listed on request.
-- **Is an administrator trusted?** Yes. They issue every token, so they could act as anyone, or give one person two accounts. "Nobody approves a revision they wrote" goes by account, and by who saved that revision.
+- **Is an administrator trusted?** Yes. They issue every token, so they could act as anyone, or give one person two accounts. So one who also writes can take a reviewer's token and approve their own work, and a token that they issued still works after they've been removed. The alternatives are to keep the admin role apart from the others, and to end tokens along with their issuer.
+- **Who wrote a revision?** The account that saved it. If someone else saves the same words again, their first author may approve them. The alternative is to bar a fragment's earlier authors too.
+- **Should a stray `}}` be refused?** Here `{hot}}` is ordinary words, so if the reviewer misses that typo, the manual is published without the warning. Refusing it would also refuse texts such as JSON samples.
+- **Should one account's load be limited?** Here it isn't. Checking the most tangled manual that's allowed takes about 1 s, and twenty requests for that at once keep other callers waiting for about 7 s. A limit on each account's open calls would also slow a bulk import.
 
 ## Rules that always hold
 1. A publication reads the same forever, and so does each revision that it lists.
@@ -18,10 +21,11 @@
 7. Only writers write, only reviewers approve, and only administrators publish or change who may do what.
 8. A publication's text is its root's with each inclusion replaced, and it lists exactly the revisions in that text.
 9. Nobody is shown a token, apart from the administrator who issues it.
-10. Once a token, a role or a reviewer's dates have been taken away, nothing more is saved on the strength of them, even by a request that had already begun.
+10. Once a token, a role or a reviewer's dates have been taken away, no request that needs them saves anything, even one that had already begun.
 
 ## Other rules
 - A revision may include a fragment that doesn't exist yet, or one that leads back to it. Only publishing refuses those.
+- A text or an account's name can't contain the character U+0000.
 - A fragment that has been marked as a warning can't be unmarked. Marking one takes a new revision, and so a new approval.
 - An approval can't be withdrawn. Save a new revision instead.
 - A reviewer who loses the role is no longer authorized, whatever their dates. Revoking only their token doesn't end their authorization.

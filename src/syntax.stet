@@ -1,6 +1,6 @@
 // How inclusions are written. In a fragment's text, `{{name}}` stands for the text of the fragment
-// with that name, and `{{{{` stands for `{{` itself. Any other `{{` is an error, so that a mistyped
-// inclusion can't leave a warning out of a manual.
+// with that name, and `{{{{` stands for `{{` itself. Any other `{{` is an error, which catches most
+// mistyped inclusions. One that has no `{{`, such as `{name}}`, is ordinary words.
 
 const name_characters = ascii_set_where(c => c is 'a'..='z' | '0'..='9' | '-')
 
