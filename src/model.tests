@@ -75,7 +75,8 @@ data Problems is Json {
   unauthorized_warnings: List<Text>,
 }
 
-data Published { text: Text, used: List<Used> }
+// `below` has what each fragment led to at the time.
+data Published { text: Text, used: List<Used>, below: List<Set<Fragment>> }
 data Account { person: Person, roles: List<Role>, days: List<(Int, Int)> }
 
 // Each list has an entry for every case of its type. Days count from the first of March.
@@ -149,13 +150,21 @@ fn Model.used(self, fragment: Fragment) -> Used {
   }
 }
 
+fn Model.has_older(self, published: Published, fragment: Fragment) -> Bool {
+  published.used.any(used => {
+    used.fragment == fragment.name and used.number < @revisions[Int(fragment)].size
+  })
+}
+
 fn Model.carriers(self, fragment: Fragment) -> List<Carrier> {
+  is_warning = @latest(fragment)?.is_warning else false
   var found = List<Carrier>()
   for manual in Manual.all {
     editions = @published[Int(manual)]
     for at, published in editions {
       used = published.used.first_where(used => used.fragment == fragment.name) else continue
-      if used.number == @revisions[Int(fragment)].size { continue }
+      has_older_part = published.below[Int(fragment)].any(inner => @has_older(published, inner))
+      if not (@has_older(published, fragment) or is_warning and has_older_part) { continue }
       found.push(Carrier {
         manual: manual.name,
         publication: at + 1,
@@ -267,7 +276,8 @@ fn Model.publish(edit self, manual: Manual, member: Member? = none) {
     expect reply.status() == 409 and read_problems(reply.json_at("problems")) == problems
   } else {
     used = @needed_by(manual).map(fragment => @used(fragment))
-    @published[Int(manual)].push(Published { text: @text(manual.root), used })
+    below = Fragment.all.map(fragment => @below(fragment))
+    @published[Int(manual)].push(Published { text: @text(manual.root), used, below })
     expect reply.int_at("number") == @published[Int(manual)].size
     expect reply.int_at("published_by") == if member is some(caller) { @id(caller) } else { 1 }
   }
@@ -277,7 +287,11 @@ fn Model.act(edit self, action: Action) {
   match action {
     :write(change) => {
       @write(change)
-      @compare_outdated(change.fragment)
+      for fragment in Fragment.all {
+        if fragment == change.fragment or @below(fragment).has(change.fragment) {
+          @compare_outdated(fragment)
+        }
+      }
     }
     :approve(member, fragment) => @approve(member, fragment, @revisions[Int(fragment)].size)
     :approve_first_revision(member, fragment) => @approve(member, fragment, 1)
@@ -376,6 +390,35 @@ fn compare(steps: [(Action, Manual)]) -> List<Int> {
 test "the server agrees with a plain model" (steps: Steps) {
   set_time_limit(5m)
   with_server(() => _ = compare(steps))
+}
+
+// After these, the warning d includes c, which includes e, and neither of those is marked. The
+// toaster has them inside the warning, the iron has them outside, and the kettle has both.
+fn nest_in_warning() -> List<(Action, Manual)> {
+  [
+    (reviewed(:cy, :e, []), :iron),
+    (reviewed(:bo, :c, [:e]), :iron),
+    (reviewed(:ann, :d, [:c]), :toaster),
+    (:approve(:cy, :a), :kettle),
+  ]
+}
+
+test "the server agrees with the model when a warning includes other fragments" (steps: Steps) {
+  set_time_limit(5m)
+  with_server(() => _ = compare(nest_in_warning() + steps))
+}
+
+test "the search is exact when any fragment in or around a warning is rewritten to include any other" {
+  set_time_limit(5m)
+  (changed, included) = (each(Fragment.all), each(Fragment.all))
+  with_server(() => {
+    _ = compare(
+      nest_in_warning() + [
+        (reviewed(:cy, changed, if included == changed { [] } else { [included] }), :toaster),
+        (reviewed(:ann, :e, []), :kettle),
+      ]
+    )
+  })
 }
 
 // Generated steps seldom mend what they break, so these stories do.
