@@ -1,7 +1,7 @@
 # Notes
 
 ## Open questions
-- **Is a fragment inside a warning a warning too?** Here it is one only if it is marked itself, so mark such fragments. If the warning is "Never exceed {{limit}} V." and an unmarked `limit` goes from 50 to 500, that is published even if its only approver is no longer authorized. Asking about the warning finds no outdated manuals, though asking about `limit` does. The alternative is to treat all that a warning includes as part of it, which would refuse more manuals.
+- **Is a fragment inside a warning a warning too?** Here it is one only if it is marked itself, so mark such fragments. If the warning is "Never exceed {{limit}} V." and an unmarked `limit` goes from 50 to 500, that is published even if its only approver is no longer authorized. The alternative is to treat all that a warning includes as part of it, which would refuse more manuals.
 - **Do a reviewer's dates limit all approving?** The spec says "still authorized", so here they do: nobody approves anything on a day outside their dates. On the day of publishing, only the approvers of warnings are looked at again.
 - **Whose day is "that day"?** It is the day in UTC.
 - **What if a fragment's newest revision is unapproved and an older one is approved?** Publishing is refused. Falling back would quietly print a warning that someone has since corrected.
@@ -17,7 +17,7 @@
 3. Nothing unapproved is published, however deeply it is nested.
 4. No safety warning is published without an approval from someone who is authorized that day.
 5. No manual is published if one of its fragments includes itself through any chain. A refusal names the fragments at fault.
-6. When a warning changes, every published manual that still carries an older revision is found. No more are published once the new revision has been saved.
+6. When any part of a warning changes, asking about the warning finds every published manual that still carries the older part in it. No more are published once the new revision has been saved.
 7. Only writers write, only reviewers approve, and only administrators publish or change who may do what.
 8. A publication's text is its root's with each inclusion replaced, and it lists exactly the revisions in that text.
 9. Nobody is shown a token, apart from the administrator who issues it.

@@ -1,5 +1,5 @@
-// Finds the published manuals that still carry an older revision of a fragment. A publication lists
-// every revision that it used, at any depth, so this doesn't follow today's inclusions.
+// Finds the published manuals that still carry an older revision of a fragment, or of any part of a
+// warning. A publication lists every revision that it used, at any depth.
 import json { Json }
 import sql { Row }
 import server/db { Page, Tx }
@@ -26,6 +26,7 @@ fn list_outdated(
   paging: owned.Wanted<100>,
 ) -> Page<Carrier> {
   latest = fragments.latest_number(edit tx, name)
+  with_older_parts = publications_with_older_parts(edit tx, name, latest)
   var carriers: sql.Rows<Carrier> = """
     select p.manual, p.number as publication, r.number as revision, exists (
       select 1 from {access.publications()} later
@@ -34,8 +35,38 @@ fn list_outdated(
     from {access.revisions()} r
     join {access.used_revisions()} u on u.revision_id = r.id
     join {access.publications()} p on p.id = u.publication_id
-    where r.fragment = {name} and r.number < {latest}
+    where r.fragment = {name} and (r.number < {latest} or p.id = any({with_older_parts}))
     """
   if not filter.include_superseded { carriers = carriers.where("not is_superseded") }
   tx.page<Carrier>(carriers, "manual, publication", paging.page())
+}
+
+// Returns the ids of the publications that have an older revision of something that this revision
+// leads to today, or none if it isn't marked as a warning.
+//
+// One walk down today's inclusions does for every publication that carries the warning. It follows
+// the same inclusions as that publication did, until the first fragment that has changed since, and
+// finding that one is enough. For the same reason it can stop at a revision that was never
+// published, so drafts that are over a manual's limits add no work.
+//
+// As in src/drafts.stet, each lateral subquery is one lookup in an index.
+fn publications_with_older_parts(edit tx: Tx, name: Name, number: Int) -> List<Int> {
+  tx.all<Int>("""
+    with recursive part (name) as (
+      select unnest(r.includes) from {access.revisions()} r
+      where r.fragment = {name} and r.number = {number} and r.is_warning
+      union
+      select unnest(latest.includes) from part, lateral (
+        select r.id, r.includes from {access.revisions()} r where r.fragment = part.name
+        order by r.number desc limit 1
+      ) latest, lateral (
+        select 1 from {access.used_revisions()} u where u.revision_id = latest.id limit 1
+      ) published
+    )
+    select distinct u.publication_id from part, lateral (
+      select r.id from {access.revisions()} r where r.fragment = part.name
+      order by r.number desc offset 1
+    ) older
+    join {access.used_revisions()} u on u.revision_id = older.id
+    """)
 }

@@ -1,5 +1,6 @@
 import keys
 import server/scenarios
+import server/test_db
 import ./team {
   add_manual, add_person, add_reviewer, admin, approve, revise, test_keys, with_server,
   write_fragment,
@@ -71,5 +72,57 @@ test "a manual carries an old warning, however deeply, until it's published agai
     publish("iron")
     expect carriers() == ["kettle/2:2"]
     expect admin().get("/fragments/cold/outdated").status() == 404
+  })
+}
+
+test "a fragment's parts count once it's marked, and only where the warning itself is carried" {
+  with_server(() => {
+    (ann, rex) = (add_person("ann", [:writer]), add_reviewer("rex"))
+    for (name, text) in [("degrees", "90"), ("hot", `Over {{degrees}}!`)] {
+      write_fragment(ann, name, text)
+      approve(rex, name, 1)
+    }
+
+    for (manual, root) in [("iron", "hot"), ("kettle", "hot"), ("spoon", "degrees")] {
+      add_manual(ann, manual, root)
+      publish(manual)
+    }
+
+    revise(ann, "degrees", "80")
+    approve(rex, "degrees", 2)
+    expect carriers().is_empty()
+
+    marked = `{"text":"Over {{degrees}}!","is_warning":true}`
+    expect ann.client.post("/fragments/hot/revisions", marked).status() == 201
+    expect carriers() == ["iron/1:1", "kettle/1:1"]
+
+    approve(rex, "hot", 2)
+    publish("kettle")
+    expect carriers() == ["iron/1:1"]
+
+    revise(ann, "degrees", "70")
+    expect carriers() == ["iron/1:1", "kettle/2:2"]
+  })
+}
+
+fn revision_searches(edit tx: Tx) -> Int {
+  tx.one<Int>("select seq_scan + idx_scan from pg_stat_xact_user_tables where relname = 'revision'")
+    else panic("there's a table of revisions")
+}
+
+// No limit bounds those, until they're published.
+test "the search doesn't follow drafts that were never published" {
+  with_server(() => {
+    ann = add_person("ann", [:writer])
+    write_fragment(ann, "hot", `{{f0}}`, is_warning: true)
+    for at in 0..20 { write_fragment(ann, "f{at}", `{{` + "f{at + 1}" + `}}`) }
+
+    with db.Pool = db.new_pool(), db.Db = test_db.of_scene() {
+      db.snapshot(tx => {
+        before = revision_searches(edit tx)
+        expect publications_with_older_parts(edit tx, "hot", 1).is_empty()
+        expect revision_searches(edit tx) - before <= 3  // One for the warning, and two for f0.
+      })
+    }
   })
 }
