@@ -1,75 +1,10 @@
 #!/usr/bin/env python3
 """Runs the largest manuals that the limits allow, and a crowd of callers, through the built program."""
-import http.client
-import json
-import os
-import subprocess
-import time
 from concurrent.futures import ThreadPoolExecutor
 
-ADMIN = "the-admin-token-for-this-script"
-MAX_FRAGMENTS, MAX_REVISION_BYTES, MAX_MANUAL_BYTES = 10_000, 200_000, 8_000_000
-
-
-def call(token, method, path, body=None, status=200):
-    connection = http.client.HTTPConnection("127.0.0.1", int(os.environ["PORT"]), timeout=60)
-    headers = {"authorization": f"Bearer {token}", "content-type": "application/json"}
-    connection.request(method, path, None if body is None else json.dumps(body), headers)
-    response = connection.getresponse()
-    reply = response.read()
-    connection.close()
-    assert response.status == status, (method, path, response.status, reply[:300])
-    return json.loads(reply) if reply else None
-
-
-def wait_until_serving():
-    for _ in range(300):
-        try:
-            return call(ADMIN, "GET", "/accounts")
-        except ConnectionError:
-            time.sleep(0.1)
-    raise SystemExit("the server didn't start")
-
-
-class Team:
-    def __init__(self):
-        self.writer, _ = self.add_person("writer")
-        self.reviewer, reviewer_id = self.add_person("reviewer")
-        always = {"periods": [{"first_day": "0001-01-01", "last_day": "9999-12-31"}]}
-        call(ADMIN, "PUT", f"/accounts/{reviewer_id}/authorization", always, 204)
-
-    def add_person(self, role):
-        account = call(ADMIN, "POST", "/accounts", {"name": role, "roles": [role]}, 201)["id"]
-        return call(ADMIN, "POST", f"/accounts/{account}/token", None, 201)["token"], account
-
-    def approve(self, name, number):
-        call(self.reviewer, "POST", f"/fragments/{name}/revisions/{number}/approvals", None, 201)
-
-    def add_warning(self, name, text):
-        call(self.writer, "POST", "/fragments", {"name": name, "is_warning": True, "text": text}, 201)
-        self.approve(name, 1)
-
-    def revise(self, name, text):
-        saved = call(self.writer, "POST", f"/fragments/{name}/revisions", {"text": text}, 201)
-        self.approve(name, saved["number"])
-
-    def add_manual(self, root, fragments):
-        with ThreadPoolExecutor(4) as pool:
-            list(pool.map(self.add_warning, fragments.keys(), fragments.values()))
-        call(self.writer, "POST", "/manuals", {"name": root, "root": root}, 201)
-
-
-def include(name):
-    return "{{" + name + "}}"
-
-
-def publish(manual):
-    number = call(ADMIN, "POST", f"/manuals/{manual}/publications", None, 201)["number"]
-    return call(ADMIN, "GET", f"/manuals/{manual}/publications/{number}")
-
-
-def refusal(manual):
-    return call(ADMIN, "POST", f"/manuals/{manual}/publications", None, 409)
+from driver import (
+    ADMIN, MAX_FRAGMENTS, MAX_MANUAL_BYTES, MAX_REVISION_BYTES, call, include, publish, refusal, run,
+)
 
 
 def publish_while_others_write(team, manual):
@@ -77,7 +12,7 @@ def publish_while_others_write(team, manual):
     with ThreadPoolExecutor(1) as pool:
         publishing, saved = pool.submit(publish, manual), 0
         while not publishing.done():
-            team.add_warning(f"unrelated-{saved}", "Hot!")
+            team.add_fragment(f"unrelated-{saved}", "Hot!")
             saved += 1
         return publishing.result()
 
@@ -136,14 +71,4 @@ def busiest(team):
         assert numbers(ADMIN, "/manuals/busy/publications", None) == list(range(1, 33))
 
 
-with open("server.log", "w") as log:
-    settings = os.environ | {"ADMIN_TOKEN": ADMIN}
-    server = subprocess.Popen([os.environ["PROGRAM"]], env=settings, stdout=log, stderr=log)
-try:
-    wait_until_serving()
-    team = Team()
-    for scene in [longest, densest, deepest, busiest]:
-        scene(team)
-finally:
-    server.terminate()
-    server.wait()
+run(longest, densest, deepest, busiest)

@@ -1,0 +1,30 @@
+#!/usr/bin/env python3
+"""Runs the deepest warning that the limits allow through the built program."""
+import time
+
+from driver import ADMIN, MAX_FRAGMENTS, call, include, publish, run
+
+
+def promptly(action, *arguments):
+    began = time.monotonic()
+    result = action(*arguments)
+    assert time.monotonic() - began < 10, (action.__name__, arguments)
+    return result
+
+
+def deepest_warning(team):
+    """One warning at the head of the longest chain of unmarked fragments."""
+    names = [f"link-{at}" for at in range(MAX_FRAGMENTS)]
+    root, last = names[0], names[-1]
+    chain = {outer: include(inner) for outer, inner in zip(names, names[1:])}
+    team.add_manual(root, chain | {last: "50 V"}, marks_all=False)
+    assert promptly(publish, root)["text"] == "50 V"
+    search = (ADMIN, "GET", f"/fragments/{root}/outdated")
+    assert promptly(call, *search)["items"] == []
+
+    promptly(call, team.writer, "POST", f"/fragments/{last}/revisions", {"text": "500 V"}, 201)
+    outdated = promptly(call, *search)["items"]
+    assert outdated == [{"manual": root, "publication": 1, "revision": 1, "is_superseded": False}]
+
+
+run(deepest_warning)

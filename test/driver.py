@@ -1,0 +1,87 @@
+"""Starts the built program and calls it, for the scripts in this folder."""
+import http.client
+import json
+import os
+import subprocess
+import time
+from concurrent.futures import ThreadPoolExecutor
+
+ADMIN = "the-admin-token-for-this-script"
+MAX_FRAGMENTS, MAX_REVISION_BYTES, MAX_MANUAL_BYTES = 10_000, 200_000, 8_000_000
+
+
+def call(token, method, path, body=None, status=200):
+    connection = http.client.HTTPConnection("127.0.0.1", int(os.environ["PORT"]), timeout=60)
+    headers = {"authorization": f"Bearer {token}", "content-type": "application/json"}
+    connection.request(method, path, None if body is None else json.dumps(body), headers)
+    response = connection.getresponse()
+    reply = response.read()
+    connection.close()
+    assert response.status == status, (method, path, response.status, reply[:300])
+    return json.loads(reply) if reply else None
+
+
+def wait_until_serving():
+    for _ in range(300):
+        try:
+            return call(ADMIN, "GET", "/accounts")
+        except ConnectionError:
+            time.sleep(0.1)
+    raise SystemExit("the server didn't start")
+
+
+class Team:
+    def __init__(self):
+        self.writer, _ = self.add_person("writer")
+        self.reviewer, reviewer_id = self.add_person("reviewer")
+        always = {"periods": [{"first_day": "0001-01-01", "last_day": "9999-12-31"}]}
+        call(ADMIN, "PUT", f"/accounts/{reviewer_id}/authorization", always, 204)
+
+    def add_person(self, role):
+        account = call(ADMIN, "POST", "/accounts", {"name": role, "roles": [role]}, 201)["id"]
+        return call(ADMIN, "POST", f"/accounts/{account}/token", None, 201)["token"], account
+
+    def approve(self, name, number):
+        call(self.reviewer, "POST", f"/fragments/{name}/revisions/{number}/approvals", None, 201)
+
+    def add_fragment(self, name, text, is_warning=True):
+        call(self.writer, "POST", "/fragments", {"name": name, "is_warning": is_warning, "text": text}, 201)
+        self.approve(name, 1)
+
+    def revise(self, name, text):
+        saved = call(self.writer, "POST", f"/fragments/{name}/revisions", {"text": text}, 201)
+        self.approve(name, saved["number"])
+
+    def add_manual(self, root, fragments, marks_all=True):
+        """The root is marked as a warning in any case."""
+        marks = [marks_all or name == root for name in fragments]
+        with ThreadPoolExecutor(4) as pool:
+            list(pool.map(self.add_fragment, fragments.keys(), fragments.values(), marks))
+        call(self.writer, "POST", "/manuals", {"name": root, "root": root}, 201)
+
+
+def include(name):
+    return "{{" + name + "}}"
+
+
+def publish(manual):
+    number = call(ADMIN, "POST", f"/manuals/{manual}/publications", None, 201)["number"]
+    return call(ADMIN, "GET", f"/manuals/{manual}/publications/{number}")
+
+
+def refusal(manual):
+    return call(ADMIN, "POST", f"/manuals/{manual}/publications", None, 409)
+
+
+def run(*scenes):
+    with open("server.log", "w") as log:
+        settings = os.environ | {"ADMIN_TOKEN": ADMIN}
+        server = subprocess.Popen([os.environ["PROGRAM"]], env=settings, stdout=log, stderr=log)
+    try:
+        wait_until_serving()
+        team = Team()
+        for scene in scenes:
+            scene(team)
+    finally:
+        server.terminate()
+        server.wait()
