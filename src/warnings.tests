@@ -1,9 +1,10 @@
 // All that a warning includes is part of it. Here that's a voltage, two levels down.
+import json
 import keys
 import server/scenarios { Reply }
 import ./team {
-  Person, add_manual, add_person, add_reviewer, admin, approve, revise, test_keys, with_server,
-  write_fragment,
+  Person, add_manual, add_person, add_reviewer, admin, approve, authorize, revise, test_keys,
+  with_server, write_fragment,
 }
 
 with scenarios
@@ -59,5 +60,37 @@ test "asking about a warning finds the manuals that have an older figure in it" 
       == `[{"manual":"drill","publication":1,"revision":1,"is_superseded":false}]`
     expect search("volts") == ["drill/1:1 false", "label/1:1 false"]
     expect search("limit").is_empty() and search("body").is_empty()
+  })
+}
+
+// A manual's problems, when none of its fragments is circular.
+fn problems(unauthorized: [Str], unapproved: [Str] = [], missing: [Str] = []) -> Text {
+  json.object()
+    .put("missing", missing)
+    .put("circular", List<Text>())
+    .put("unapproved", unapproved)
+    .put("unauthorized_warnings", unauthorized)
+    .finish()
+}
+
+// The same problems have to be shown beforehand, and in the refusal.
+fn is_refused(manual: Str, expected: Str) -> Bool {
+  (shown, refusal) = (admin().get("/manuals/{manual}/problems"), publish(manual))
+  refusal.status() == 409
+    and refusal.text_at("code") == "unpublishable"
+    and refusal.json_at("problems") == expected
+    and shown.body == expected
+}
+
+fn end_dates_yesterday(reviewer: Person) { authorize(reviewer, "2027-01-01", "2027-02-28") }
+
+test "a figure in a warning isn't published once its only approver is no longer authorized" {
+  with_server(() => {
+    (w, _, r2) = set_up()
+    revise(w, "volts", "500")
+    approve(r2, "volts", 2)
+    end_dates_yesterday(r2)
+    expect is_refused("drill", problems(unauthorized: ["volts"]))
+    expect publish("label").int_at("number") == 2 and text_of("label", 2) == "Rated 500 V."
   })
 }
