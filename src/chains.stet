@@ -35,6 +35,11 @@ pub spec fn is_needed(parts: Parts, root: Name, name: Name) -> Bool {
   name == root or leads_to(parts, root, name)
 }
 
+// A reader takes this fragment's words for a warning's, whether or not it's marked itself.
+pub spec fn is_in_warning(parts: Parts, name: Name) -> Bool {
+  any warning, part in parts { part.is_warning and is_needed(parts, warning, name) }
+}
+
 spec fn share_a_loop(parts: Parts, a: Name, b: Name) -> Bool {
   leads_to(parts, a, b) and leads_to(parts, b, a)
 }

@@ -114,8 +114,18 @@ fn Model.needed_by(self, manual: Manual) -> List<Fragment> {
   Fragment.all.filter(fragment => fragment == manual.root or @below(manual.root).has(fragment))
 }
 
-fn Model.approver(self, revision: Revision) -> Member? {
-  revision.approvers.first_where(member => not revision.is_warning or @is_authorized(member))
+fn Model.is_marked(self, fragment: Fragment) -> Bool { @latest(fragment)?.is_warning else false }
+
+// Whether it's one of the manual's warnings, or any of those leads to it.
+fn Model.is_in_warning(self, manual: Manual, fragment: Fragment) -> Bool {
+  @needed_by(manual).any(top => @is_marked(top) and (top == fragment or @below(top).has(fragment)))
+}
+
+fn Model.approver(self, manual: Manual, fragment: Fragment) -> Member? {
+  revision = try @latest(fragment)
+  revision.approvers.first_where(member => {
+    not @is_in_warning(manual, fragment) or @is_authorized(member)
+  })
 }
 
 fn names(fragments: [Fragment]) -> List<Text> { fragments.map(fragment => "{fragment}") }
@@ -129,7 +139,9 @@ fn Model.problems(self, manual: Manual) -> Problems {
       @latest(fragment) is some(revision) and revision.approvers.is_empty()
     })),
     unauthorized_warnings: names(needed.filter(fragment => {
-      @latest(fragment) is some(revision) and revision.is_warning and @approver(revision) is none
+      @latest(fragment) is not none
+        and @is_in_warning(manual, fragment)
+        and @approver(manual, fragment) is none
     })),
   }
 }
@@ -139,14 +151,16 @@ fn Model.text(self, fragment: Fragment) -> Text {
   "<{fragment}{revision.number}" + revision.includes.map(inner => " {@text(inner)}").join("") + ">"
 }
 
-fn Model.used(self, fragment: Fragment) -> Used {
+fn Model.used(self, manual: Manual, fragment: Fragment) -> Used {
   revision = @latest(fragment) else panic("a missing fragment isn't published")
   Used {
     fragment: fragment.name,
     number: revision.number,
     is_warning: revision.is_warning,
     author_id: @id(revision.author),
-    approved_by: @id(@approver(revision) else panic("an unapproved fragment isn't published")),
+    approved_by: @id(
+      @approver(manual, fragment) else panic("an unapproved fragment isn't published")
+    ),
   }
 }
 
@@ -157,14 +171,16 @@ fn Model.has_older(self, published: Published, fragment: Fragment) -> Bool {
 }
 
 fn Model.carriers(self, fragment: Fragment) -> List<Carrier> {
-  is_warning = @latest(fragment)?.is_warning else false
   var found = List<Carrier>()
   for manual in Manual.all {
     editions = @published[Int(manual)]
     for at, published in editions {
       used = published.used.first_where(used => used.fragment == fragment.name) else continue
       has_older_part = published.below[Int(fragment)].any(inner => @has_older(published, inner))
-      if not (@has_older(published, fragment) or is_warning and has_older_part) { continue }
+      if not (@has_older(published, fragment) or @is_marked(fragment) and has_older_part) {
+        continue
+      }
+
       found.push(Carrier {
         manual: manual.name,
         publication: at + 1,
@@ -186,7 +202,7 @@ fn Model.post(self, member: Member, path: Str, body: Str = "") -> Reply {
 fn Model.write(edit self, change: Edit) {
   (author, fragment) = (change.author, change.fragment)
   number = @revisions[Int(fragment)].size + 1
-  was_warning = @latest(fragment)?.is_warning else false
+  was_warning = @is_marked(fragment)
   is_warning = change.mark else was_warning
 
   inclusions = change.includes.map(inner => ` {{` + inner.name + `}}`).join("")
@@ -275,7 +291,7 @@ fn Model.publish(edit self, manual: Manual, member: Member? = none) {
       != Problems { missing: [], circular: [], unapproved: [], unauthorized_warnings: [] } {
     expect reply.status() == 409 and read_problems(reply.json_at("problems")) == problems
   } else {
-    used = @needed_by(manual).map(fragment => @used(fragment))
+    used = @needed_by(manual).map(fragment => @used(manual, fragment))
     below = Fragment.all.map(fragment => @below(fragment))
     @published[Int(manual)].push(Published { text: @text(manual.root), used, below })
     expect reply.int_at("number") == @published[Int(manual)].size
@@ -419,6 +435,22 @@ test "the search is exact when any fragment in or around a warning is rewritten 
       ]
     )
   })
+}
+
+test "each manual is judged by its own warnings when any approver loses their role or dates" {
+  set_time_limit(5m)
+  (lapsed, manual) = (each(Member.all), each(Manual.all))
+  loss = each(Action.toggle_role(lapsed, :reviewer), Action.authorize(lapsed, [(-1, -1)]))
+
+  // Whoever may then approves each fragment again, so that the credit passes to them.
+  var steps = nest_in_warning() + [(loss, manual)]
+  for fragment in Fragment.all {
+    for member in Member.all.filter(member => member != lapsed) {
+      steps.push((:approve(member, fragment), manual))
+    }
+  }
+
+  with_server(() => _ = compare(steps))
 }
 
 // Generated steps seldom mend what they break, so these stories do.

@@ -1,7 +1,7 @@
 // Decides whether a manual may be published. It has no effects, and is given all of the facts.
 import json { Json }
 import time { Date }
-import ./chains { is_needed, leads_to }
+import ./chains { is_in_warning, is_needed, leads_to }
 import ./roster { Roster, is_authorized }
 import ./syntax { Name, Source }
 
@@ -73,9 +73,9 @@ pub type Release { pub readonly draft: Draft }
   }
   // Someone other than its author approved each of them.
   claim every _, part in @draft.parts { is_approved(part) }
-  // Someone who is authorized that day stands behind every warning.
-  claim every _, part in @draft.parts {
-    if part.is_warning { has_authorized_approval(@draft, part) }
+  // Someone who is authorized that day stands behind every word of a warning.
+  claim every name, part in @draft.parts {
+    if is_in_warning(@draft.parts, name) { has_authorized_approval(@draft, part) }
   }
   // Nothing includes itself.
   claim every name: Name { not leads_to(@draft.parts, name, name) }
