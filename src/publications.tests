@@ -116,6 +116,32 @@ test "the database refuses a warning whose approver isn't authorized on the day"
   })
 }
 
+// The chain f0 to f3 is the kettle's, and the root also includes f3 directly. Another manual's
+// warning includes them all.
+test "the database wants an authorized approver for just the fragments in a manual's warnings" {
+  (marked, lapsed) = (each(0..=4), each(0..4))  // If it's 4, none is marked.
+  with_server(() => {
+    (ann, rex, sue) = (add_person("ann", [:writer]), add_reviewer("rex"), add_reviewer("sue"))
+    for at, text in [`{{f1}} {{f3}}`, `{{f2}}`, `{{f3}}`, "50"] {
+      write_fragment(ann, "f{at}", text, is_warning: at == marked)
+      approve(if at == lapsed { rex } else { sue }, "f{at}", 1)
+    }
+
+    write_fragment(ann, "other", `{{f0}}`, is_warning: true)
+    approve(sue, "other", 1)
+    add_manual(ann, "iron", "other")
+    expect admin().post("/manuals/iron/publications", "").status() == 201
+
+    add_manual(ann, "kettle", "f0")
+    authorize(rex, "2027-01-01", "2027-02-28")
+    if marked <= lapsed {
+      expect breaks_rule("warning_approver_is_authorized", publish_directly([1, 2, 3, 4]))
+    } else {
+      expect team.refusal_of(publish_directly([1, 2, 3, 4])) is none
+    }
+  })
+}
+
 test "the database refuses a publication that leaves out a fragment, or has an older revision" {
   with_server(() => {
     (ann, rex) = set_up_kettle()

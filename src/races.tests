@@ -176,7 +176,8 @@ test "a manual with the old warning isn't published after the search for it has 
   })
 }
 
-type Upset = new_revision(Text) | approver_loses(Loss)
+// The approver is that of the fragment with this name, and of no other.
+type Upset = new_revision(Text) | approver_loses(Text, Loss)
 
 test "no publication appears after a change that would have had it refused" {
   set_time_limit(5m)
@@ -184,19 +185,27 @@ test "no publication appears after a change that would have had it refused" {
     :new_revision("body"),
     :new_revision("steps"),
     :new_revision("hot"),
-    :approver_loses(:roles),
-    :approver_loses(:dates),
+    :new_revision("degrees"),
+    :approver_loses("hot", :roles),
+    :approver_loses("hot", :dates),
+    :approver_loses("degrees", :roles),
+    :approver_loses("degrees", :dates),
   ]
   (upset, pause) = (each(upsets), each(Pause.all))
   with_server(() => {
     (ann, sue, rex) = (add_person("ann", [:writer]), add_reviewer("sue"), add_reviewer("rex"))
-    for (name, text) in [("body", `{{steps}}`), ("steps", `Boil. {{hot}}`)] {
-      write_fragment(ann, name, text)
-      approve(sue, name, 1)
+    for (name, text) in [
+      ("body", `{{steps}}`),
+      ("steps", `Boil. {{hot}}`),
+      ("hot", `Hot! {{limit}}`),
+      ("limit", `{{degrees}} C`),
+      ("degrees", "90"),
+    ] {
+      write_fragment(ann, name, text, is_warning: name == "hot")
+      is_rexs = upset is :approver_loses(approved, _) and approved == name
+      approve(if is_rexs { rex } else { sue }, name, 1)
     }
 
-    write_fragment(ann, "hot", "Hot!", is_warning: true)
-    approve(rex, "hot", 1)
     add_manual(ann, "kettle", "body")
 
     // Another administrator publishes, since one account's writes take turns.
@@ -204,7 +213,7 @@ test "no publication appears after a change that would have had it refused" {
     publishing = boss.client.new_request("POST", "/manuals/kettle/publications", `{      }`)
     reply = race(publishing, pause, () => match upset {
       :new_revision(name) => revise(ann, name, "Changed.")
-      :approver_loses(loss) => inflict(loss, rex)
+      :approver_loses(_, loss) => inflict(loss, rex)
     })
 
     if pause == :before_it_commits {
