@@ -1,7 +1,6 @@
 # Notes
 
 ## Open questions
-- **Is a fragment inside a warning a warning too?** Here it is one only if it is marked itself, so mark such fragments. If the warning is "Never exceed {{limit}} V." and an unmarked `limit` goes from 50 to 500, that is published even if its only approver is no longer authorized. The alternative is to treat all that a warning includes as part of it, which would refuse more manuals.
 - **Do a reviewer's dates limit all approving?** The spec says "still authorized", so here they do: nobody approves anything on a day outside their dates. On the day of publishing, only the approvers of warnings are looked at again.
 - **Whose day is "that day"?** It is the day in UTC.
 - **What if a fragment's newest revision is unapproved and an older one is approved?** Publishing is refused. Falling back would quietly print a warning that someone has since corrected.
@@ -15,7 +14,7 @@
 1. A publication reads the same forever, and so does each revision that it lists.
 2. Nobody approves a revision that they wrote, whatever roles they hold.
 3. Nothing unapproved is published, however deeply it is nested.
-4. No safety warning is published without an approval from someone who is authorized that day.
+4. No word of a safety warning is published without an approval from someone who is authorized that day, whichever fragment holds it.
 5. No manual is published if one of its fragments includes itself through any chain. A refusal names the fragments at fault.
 6. When any part of a warning changes, asking about the warning finds every published manual that still carries the older part in it. No more are published once the new revision has been saved.
 7. Only writers write, only reviewers approve, and only administrators publish or change who may do what.
@@ -24,6 +23,8 @@
 10. Once a token, a role or a reviewer's dates have been taken away, no request that needs them saves anything, even one that had already begun.
 
 ## Other rules
+- All that a warning includes, at any depth, is part of that warning. That's decided for each manual: the stricter rule holds for a fragment that it uses both inside and outside a warning, and the ordinary one if it's only outside, whatever other manuals do. No mark changes.
+- `unauthorized_warnings` names each marked or included fragment that lacks the approval itself, once. One that doesn't exist is only `missing`.
 - A revision may include a fragment that doesn't exist yet, or one that leads back to it. Only publishing refuses those.
 - A text or an account's name can't contain the character U+0000.
 - A fragment that has been marked as a warning can't be unmarked. Marking one takes a new revision, and so a new approval.
@@ -33,5 +34,5 @@
 - Setting a reviewer's dates replaces all of their earlier ones, which aren't kept.
 - The first administrator's roles can't be changed, and it has no token but ADMIN_TOKEN.
 - Nothing is renamed or deleted: not an account, a fragment or a manual. A manual keeps its root.
-- A publication credits each revision to its earliest approver, and a warning to the earliest who is authorized that day.
+- A publication credits each revision to its earliest approver, and each part of a warning to the earliest who is authorized that day.
 - Publishing a manual that hasn't changed makes another publication.

@@ -1,5 +1,5 @@
-// Follows chains of inclusions, to find the fragments that a manual needs, and those that include
-// themselves.
+// Follows chains of inclusions, to find the fragments that a manual needs, those that are in its
+// warnings, and those that include themselves.
 import graph
 import ./release { Parts }
 import ./syntax { Name }
@@ -49,13 +49,16 @@ spec fn share_a_loop(parts: Parts, a: Name, b: Name) -> Bool {
 pub fn needed(parts: Parts, root: Name) -> Set<Name> {
   claim every name: Name { result.has(name) == is_needed(parts, root, name) }
 
-  found = search_down(parts, root, Set())
-  prove every name: Name {
-    if leads_to(parts, root, name) { found.has(name) }
-  } by {
-    enters(parts, root, name, other => not found.has(other))
-  }
+  found = search_down(parts, [copy root], Set())
+  proof has_all_below(parts, found)
+  found
+}
 
+pub fn in_warnings(parts: Parts) -> Set<Name> {
+  claim every name: Name { result.has(name) == is_in_warning(parts, name) }
+
+  found = search_down(parts, parts.keys().filter(name => parts[name].is_warning), Set())
+  proof has_all_below(parts, found)
   found
 }
 
@@ -96,24 +99,28 @@ fn loops_through(parts: Parts, start: Name, skipped: Set<Name>) -> Set<Name> {
 
   claim every name: Name { result.has(name) == share_a_loop(parts, start, name) }
 
-  below = search_down(parts, start, skipped)
+  below = search_down(parts, [copy start], skipped)
   found = search_up(parts, start, below)
   proof loop_is_below(parts, start, skipped, below)
   proof loop_is_above(parts, start, below, found)
   found
 }
 
-// Returns `start` and what it leads to, without entering a fragment that's skipped.
-fn search_down(parts: Parts, start: Name, skipped: Set<Name>) -> Set<Name> {
-  claim every name in result { name == start or leads_to(parts, start, name) }
-  claim result.has(start) and has_all_included(parts, result, skipped)
+// Returns `starts` and what they lead to, without entering a fragment that's skipped.
+fn search_down(parts: Parts, starts: [Name], skipped: Set<Name>) -> Set<Name> {
+  claim every name in result {
+    any start in starts { is_needed(parts, start, name) }
+  }
 
-  found = graph.reachable([copy start], outer => {
+  claim every start in starts { result.has(start) }
+  claim has_all_included(parts, result, skipped)
+
+  found = graph.reachable(starts, outer => {
     part = parts.get(outer) else return []
     part.source.includes.filter(inner => not skipped.has(inner))
   })
 
-  proof all_are_below(parts, start, found.keys())
+  proof all_are_below(parts, starts, found.keys())
   found
 }
 

@@ -78,10 +78,10 @@ fn save(admin: Admin, edit tx: Tx, manual: Name, checked: Release) -> Summary {
     values ({manual}, {number}, {admin.id}, {draft.parts.size}, {text}) returning {summary_columns}
     """))
 
-  used = draft.parts.map((_, part) => UsedRow {
+  used = draft.parts.map((name, part) => UsedRow {
     publication_id: saved.id,
     revision_id: part.revision_id,
-    approved_by: draft.approver_of(part) else panic("each part of a release is approved"),
+    approved_by: draft.approver_of(name) else panic("each part of a release is approved"),
   })
 
   _ = tx.insert_all(access.edit_used_revisions(admin), used)

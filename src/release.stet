@@ -22,9 +22,11 @@ pub type Draft {
   pub readonly parts: Parts,
   pub readonly roster: Roster,
   pub readonly day: Date,
+  in_warnings: Set<Name>,
 }
   // So a fragment that the manual doesn't use can't hold it up, or be listed in its publication.
   claim every name, _ in @parts { is_needed(@parts, @root, name) }
+  claim every name: Name { @in_warnings.has(name) == is_in_warning(@parts, name) }
 
 // Keeps just the parts that the root leads to.
 pub fn Draft.new(root: Name, take parts: Parts, take roster: Roster, day: Date) -> Draft {
@@ -38,7 +40,8 @@ pub fn Draft.new(root: Name, take parts: Parts, take roster: Roster, day: Date) 
   spec given = parts
   parts.retain((name, _) => needed.has(name))
   proof chains.needs_are_kept(given, parts, root)
-  Draft { root, parts, roster, day }
+  in_warnings = chains.in_warnings(parts)
+  Draft { root, parts, roster, day, in_warnings }
 }
 
 // ## What the rules mean
@@ -60,7 +63,8 @@ pub spec fn has_authorized_approval(draft: Draft, part: Part) -> Bool {
 pub spec fn is_at_fault(draft: Draft, name: Name) -> Bool {
   if leads_to(draft.parts, name, name) { return true }
   part = draft.parts.get(name) else return is_missing(draft, name)
-  not is_approved(part) or part.is_warning and not has_authorized_approval(draft, part)
+  not is_approved(part)
+    or is_in_warning(draft.parts, name) and not has_authorized_approval(draft, part)
 }
 
 // ## A draft that may be published
@@ -129,32 +133,42 @@ pub fn Draft.problems(self) -> Problems {
   claim every name: Name {
     result.unauthorized_warnings.has(name)
       == (@parts.get(name) is some(part)
-        and part.is_warning
+        and is_in_warning(@parts, name)
         and not has_authorized_approval(self, part))
   }
 
   Problems {
     missing: @missing(),
     circular: chains.circular(@parts),
-    unapproved: @names_where(part => part.approver_ids.all(id => id == part.author_id)),
-    unauthorized_warnings: @names_where(part => part.is_warning and @approver_of(part) is none),
+    unapproved: @names_where((_, part) => part.approver_ids.all(id => id == part.author_id)),
+    unauthorized_warnings: @names_where(
+      (name, _) => @in_warnings.has(name) and @approver_of(name) is none
+    ),
   }
 }
 
 // Returns the earliest approver whose approval is enough to publish the part.
-pub fn Draft.approver_of(self, part: Part) -> Int? {
+pub fn Draft.approver_of(self, name: Name) -> Int? {
+  require @parts.has(name)
+  spec given = @parts[name]
   claim (result is not none)
-    == if part.is_warning { has_authorized_approval(self, part) } else { is_approved(part) }
-  claim if result is some(id) { part.approver_ids.has(id) and id != part.author_id }
-  claim if result is some(id) and part.is_warning { is_authorized(@roster, id, @day) }
+    == if is_in_warning(@parts, name) {
+      has_authorized_approval(self, given)
+    } else {
+      is_approved(given)
+    }
 
+  claim if result is some(id) { given.approver_ids.has(id) and id != given.author_id }
+  claim if result is some(id) and is_in_warning(@parts, name) { is_authorized(@roster, id, @day) }
+
+  part = @parts[name]
   part.approver_ids.first_where(id => {
-    id != part.author_id and (not part.is_warning or roster.authorizes(@roster, id, @day))
+    id != part.author_id and (not @in_warnings.has(name) or roster.authorizes(@roster, id, @day))
   })
 }
 
-fn Draft.names_where(self, is_wanted: fn(Part) -> Bool) -> List<Name> {
-  @parts.keys().filter(name => is_wanted(@parts[name]))
+fn Draft.names_where(self, is_wanted: fn(Name, Part) -> Bool) -> List<Name> {
+  @parts.keys().filter(name => is_wanted(name, @parts[name]))
 }
 
 fn Draft.missing(self) -> List<Name> {

@@ -28,6 +28,38 @@ test "a lapsed approval does for ordinary text, but not for a warning" {
   expect problems.unapproved.is_empty() and problems.unauthorized_warnings == ["b"]
 }
 
+test "what a warning leads to is named once, and only if it exists and lacks the approval itself" {
+  problems = draft([
+    ("a", part(`{{b}}{{c}}{{e}}{{f}}`, [lapsed])),
+    ("b", part(`{{d}}{{x}}`, is_warning: true)),
+    ("c", part(`{{e}}`, is_warning: true)),
+    ("d", part(`{{e}}`)),
+    ("e", part("50", [author, lapsed])),
+    ("f", part("Hi.", [lapsed])),
+    ("unused", part(`{{f}}`, is_warning: true)),
+  ]).problems()
+  expect problems.missing == ["x"] and problems.unauthorized_warnings == ["e"]
+}
+
+test "a warning that leads back to the root has the whole manual in it" {
+  problems = draft([
+    ("a", part(`{{b}}{{c}}`, [lapsed])),
+    ("b", part(`{{a}}`, is_warning: true)),
+    ("c", part("Hi.", [lapsed])),
+  ]).problems()
+  expect problems.circular == ["a", "b"] and problems.unauthorized_warnings == ["a", "c"]
+}
+
+test "a fragment in a warning is credited to its earliest approver who is authorized" {
+  approvers = [lapsed, current]
+  nested = draft([
+    ("a", part(`{{b}}{{c}}`, approvers)),
+    ("b", part(`{{c}}`, approvers, is_warning: true)),
+    ("c", part("50", approvers)),
+  ])
+  expect nested.approver_of("a") == lapsed and nested.approver_of("c") == current
+}
+
 test "an author's own approval counts for nothing" {
   problems =
     draft([("a", part(`{{b}}`, [])), ("b", part("Hot!", [author], is_warning: true))]).problems()

@@ -148,15 +148,28 @@ spec fn has_all_includers(parts: Parts, found: Set<Name>, start: Name, within: S
   }
 }
 
-proof fn all_are_below(parts: Parts, start: Name, found: [Name]) {
+proof fn has_all_below(parts: Parts, found: Set<Name>) {
+  require has_all_included(parts, found, Set())
+  claim every top: Name {
+    every name: Name {
+      if found.has(top) and leads_to(parts, top, name) { found.has(name) }
+    }
+  } by {
+    enters(parts, top, name, other => not found.has(other))
+  }
+}
+
+proof fn all_are_below(parts: Parts, starts: [Name], found: [Name]) {
   require every at, name in found {
-    name == start or any earlier in 0..at { includes(parts, found[earlier], name) }
+    starts.has(name) or any earlier in 0..at { includes(parts, found[earlier], name) }
   }
 
-  claim every name in found { name == start or leads_to(parts, start, name) }
+  claim every name in found {
+    any start in starts { is_needed(parts, start, name) }
+  }
 
   chains_join(parts)
-  if found.size > 0 { all_are_below(parts, start, found[..found.size - 1]) }
+  if found.size > 0 { all_are_below(parts, starts, found[..found.size - 1]) }
 }
 
 proof fn all_are_above(parts: Parts, start: Name, found: [Name]) {
