@@ -42,15 +42,21 @@ fn list_outdated(
 }
 
 // Returns the ids of the publications that have an older revision of something that this revision
-// leads to today, or none if it isn't marked as a warning.
+// leads to today. The list is empty unless it's marked as a warning.
 //
 // One walk down today's inclusions does for every publication that carries the warning. It follows
 // the same inclusions as that publication did, until the first fragment that has changed since, and
 // finding that one is enough. For the same reason it can stop at a revision that was never
 // published, so drafts that are over a manual's limits add no work.
 //
-// As in src/drafts.stet, each lateral subquery is one lookup in an index.
+// As in src/drafts.stet, each lateral subquery is one lookup in an index. `offset 0` keeps the last
+// from being merged into a join, which might scan every publication's list.
 fn publications_with_older_parts(edit tx: Tx, name: Name, number: Int) -> List<Int> {
+  // Postgres can't estimate the walk. It would spend 0.3 s compiling even the shortest, and if its
+  // statistics were out of date, it might scan a whole table for each part.
+  _ = tx.one<Text>(
+    "select set_config('jit', 'off', true) || set_config('enable_seqscan', 'off', true)"
+  )
   tx.all<Int>("""
     with recursive part (name) as (
       select unnest(r.includes) from {access.revisions()} r
@@ -63,10 +69,11 @@ fn publications_with_older_parts(edit tx: Tx, name: Name, number: Int) -> List<I
         select 1 from {access.used_revisions()} u where u.revision_id = latest.id limit 1
       ) published
     )
-    select distinct u.publication_id from part, lateral (
+    select distinct used.publication_id from part, lateral (
       select r.id from {access.revisions()} r where r.fragment = part.name
       order by r.number desc offset 1
-    ) older
-    join {access.used_revisions()} u on u.revision_id = older.id
+    ) older, lateral (
+      select u.publication_id from {access.used_revisions()} u where u.revision_id = older.id offset 0
+    ) used
     """)
 }

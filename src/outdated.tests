@@ -126,3 +126,32 @@ test "the search doesn't follow drafts that were never published" {
     }
   })
 }
+
+fn table_scans(edit tx: Tx) -> Int {
+  tx.one<Int>("select sum(seq_scan)::bigint from pg_stat_xact_user_tables")
+    else panic("there are tables")
+}
+
+// Statistics from when the tables were tiny make a scan look cheap, until they're next gathered.
+test "the search scans no table, whatever the database's statistics say" {
+  with_server(() => {
+    (ann, rex) = (add_person("ann", [:writer]), add_reviewer("rex"))
+    for (name, text) in [("degrees", "90"), ("hot", `Over {{degrees}}!`)] {
+      write_fragment(ann, name, text, is_warning: name == "hot")
+      approve(rex, name, 1)
+    }
+
+    add_manual(ann, "kettle", "hot")
+    publish("kettle")
+    revise(ann, "degrees", "80")
+    expect team.refusal_of("analyze revision, used_revision") is none
+
+    with db.Pool = db.new_pool(), db.Db = test_db.of_scene() {
+      db.snapshot(tx => {
+        before = table_scans(edit tx)
+        expect publications_with_older_parts(edit tx, "hot", 1).size == 1
+        expect table_scans(edit tx) == before
+      })
+    }
+  })
+}
