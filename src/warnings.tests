@@ -1,7 +1,11 @@
 // All that a warning includes is part of it. Here that's a voltage, two levels down.
 import json
 import keys
+import sql
 import server/scenarios { Reply }
+import server/test_db
+import ./database
+import ./main
 import ./team {
   Person, add_manual, add_person, add_reviewer, admin, approve, authorize, revise, test_keys,
   with_server, write_fragment,
@@ -92,5 +96,102 @@ test "a figure in a warning isn't published once its only approver is no longer 
     end_dates_yesterday(r2)
     expect is_refused("drill", problems(unauthorized: ["volts"]))
     expect publish("label").int_at("number") == 2 and text_of("label", 2) == "Rated 500 V."
+  })
+}
+
+// The last of a publication's revisions, which in these manuals is that of volts.
+fn last_revision(manual: Str, number: Int) -> Text {
+  shown = admin().get("/manuals/{manual}/publications/{number}")
+  shown.json_at("revisions.{shown.int_at("revisions.size") - 1}")
+}
+
+fn volts_2(author_id: Int, approved_by: Int) -> Text {
+  `{"fragment":"volts","number":2,"is_warning":false,`
+    + "\"author_id\":{author_id},\"approved_by\":{approved_by}}"
+}
+
+test "a voltage changes, is approved again, and is then replaced by a rating" {
+  with_server(() => {
+    (w, r1, r2) = set_up()
+    first = admin().get("/manuals/drill/publications/1").body
+    revise(w, "volts", "500")
+    expect is_refused("drill", problems(unauthorized: ["volts"], unapproved: ["volts"]))
+    expect is_refused("label", problems(unauthorized: [], unapproved: ["volts"]))
+
+    // A lapsed approval does only for the manual that has the voltage outside any warning.
+    approve(r2, "volts", 2)
+    end_dates_yesterday(r2)
+    expect is_refused("drill", problems(unauthorized: ["volts"]))
+    expect publish("label").int_at("number") == 2
+    expect last_revision("label", 2) == volts_2(w.id, approved_by: r2.id)
+
+    write_fragment(w, "both", `{{sheet}} {{shock}}`)
+    approve(r1, "both", 1)
+    add_manual(w, "kit", "both")
+    expect is_refused("kit", problems(unauthorized: ["volts"]))
+
+    // The warning itself needs no new revision or approval.
+    approve(r1, "volts", 2)
+    expect publish("drill").int_at("number") == 2
+    expect text_of("drill", 2) == "Plug in. Never exceed 500 V."
+    expect last_revision("drill", 2) == volts_2(w.id, approved_by: r1.id)
+    expect search("shock").is_empty()
+    expect search("shock", "include_superseded=true") == ["drill/1:1 true"]
+    expect admin().get("/manuals/drill/publications/1").body == first
+
+    // The text around a warning is no part of it.
+    revise(w, "body", `Unplug. {{shock}}`)
+    approve(r1, "body", 2)
+    expect search("shock").is_empty()
+
+    revise(w, "limit", `{{rating}}`)
+    expect search("shock") == ["drill/2:1 false"]
+    expect is_refused("drill", problems(unauthorized: ["limit"], unapproved: ["limit"], missing: [
+      "rating",
+    ]))
+
+    // Nor is what it no longer includes.
+    write_fragment(w, "rating", "48 V")
+    approve(r1, "rating", 1)
+    approve(r1, "limit", 2)
+    expect publish("drill").int_at("number") == 3
+    expect text_of("drill", 3) == "Unplug. Never exceed 48 V."
+    revise(w, "volts", "60")
+    expect search("shock").is_empty()
+  })
+}
+
+// The migrations before check_whole_warnings allowed this publication, though the approver of its
+// voltage, account 4, isn't authorized.
+const earlier_migrations = 22
+const earlier_rows: Sql = """
+  do $$ begin
+    insert into account (name, roles) values ('w', array['writer']), ('r1', array['reviewer']),
+      ('r2', array['reviewer']);
+    insert into authorized_period (reviewer_id, first_day, last_day)
+      values (3, '2027-01-01', '2027-12-31');
+    insert into fragment values ('shock', 1), ('volts', 2);
+    insert into revision (fragment, number, is_warning, author_id, includes, text) values
+      ('shock', 1, true, 2, array['volts'], 'Never exceed \{\{volts}} V.'),
+      ('volts', 1, false, 2, array[]::text[], '50'),
+      ('volts', 2, false, 2, array[]::text[], '500');
+    insert into approval (revision_id, reviewer_id) values (1, 3), (3, 4);
+    insert into manual (name, root) values ('drill', 'shock');
+    insert into publication (manual, number, published_by, revision_count, text)
+      values ('drill', 1, 1, 2, 'Never exceed 500 V.');
+    insert into used_revision values (1, 1, 3), (1, 3, 4);
+  end $$
+  """
+
+test "an earlier publication keeps its text and its credits, and is found when its figure changes" {
+  steps = database.Migrations.steps[..earlier_migrations]
+  test_db.run(main.main, steps, inserts: [earlier_rows], () => {
+    expect text_of("drill", 1) == "Never exceed 500 V."
+    expect last_revision("drill", 1) == volts_2(2, approved_by: 4)
+    expect is_refused("drill", problems(unauthorized: ["volts"]))
+    expect search("shock").is_empty()
+
+    revise(add_person("ann", [:writer]), "volts", "50")
+    expect search("shock") == ["drill/1:1 false"]
   })
 }

@@ -2,7 +2,7 @@
 """Runs the deepest warning that the limits allow through the built program."""
 import time
 
-from driver import ADMIN, MAX_FRAGMENTS, call, include, publish, run
+from driver import ADMIN, MAX_FRAGMENTS, call, include, publish, refusal, run
 
 
 def promptly(action, *arguments):
@@ -25,6 +25,7 @@ def deepest_warning(team):
     promptly(call, team.writer, "POST", f"/fragments/{last}/revisions", {"text": "500 V"}, 201)
     outdated = promptly(call, *search)["items"]
     assert outdated == [{"manual": root, "publication": 1, "revision": 1, "is_superseded": False}]
+    assert promptly(refusal, root)["problems"]["unauthorized_warnings"] == [last]
 
 
 run(deepest_warning)
