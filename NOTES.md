@@ -1,14 +1,7 @@
 # Notes
 
 ## Open questions
-- **Do a reviewer's dates limit all approving?** The spec says "still authorized", so here they do: nobody approves anything on a day outside their dates. On the day of publishing, only the approvers of warnings are looked at again.
-- **Whose day is "that day"?** It is the day in UTC.
-- **What if a fragment's newest revision is unapproved and an older one is approved?** Publishing is refused. Falling back would quietly print a warning that someone has since corrected.
-- **Which manuals "still carry" an older revision?** Those whose latest publication has it, counted from when the newer revision is saved, approved or not. Superseded publications are listed on request.
-- **Is an administrator trusted?** Yes. They issue every token, so they could act as anyone, or give one person two accounts. So one who also writes can take a reviewer's token and approve their own work, and a token that they issued still works after they've been removed. The alternatives are to keep the admin role apart from the others, and to end tokens along with their issuer.
-- **Who wrote a revision?** The account that saved it. If someone else saves the same words again, their first author may approve them. The alternative is to bar a fragment's earlier authors too.
-- **Should a stray `}}` be refused?** Here `{hot}}` is ordinary words, so if the reviewer misses that typo, the manual is published without the warning. Refusing it would also refuse texts such as JSON samples.
-- **Should one account's load be limited?** Here it isn't. Checking the most tangled manual that's allowed takes about 1 s, and twenty requests for that at once keep other callers waiting for about 7 s. A limit on each account's open calls would also slow a bulk import.
+None.
 
 ## Rules that always hold
 1. A publication reads the same forever, and so does each revision that it lists.
@@ -36,3 +29,11 @@
 - Nothing is renamed or deleted: not an account, a fragment or a manual. A manual keeps its root.
 - A publication credits each revision to its earliest approver, and each part of a warning to the earliest who is authorized that day.
 - Publishing a manual that hasn't changed makes another publication.
+- Days are in UTC.
+- A reviewer's dates limit all approving: nobody approves anything on a day outside them. On the day of publishing, only the approvers of warnings and their parts are looked at again.
+- Publishing never falls back to an older approved revision. If the newest is unapproved, it's refused.
+- A manual "still carries" what its latest publication has. That's outdated from when a newer revision is saved, approved or not. Superseded publications are listed on request.
+- A revision's author is the account that saved it. If someone else saves the same words again, their first author may approve them.
+- A stray `}}` is ordinary words, so `{hot}}` includes nothing.
+- One account's load isn't limited.
+- Administrators are trusted. They issue every token, so they could act as anyone.
