@@ -9,19 +9,24 @@ None.
 3. Nothing unapproved is published, however deeply it is nested.
 4. No word of a safety warning is published without an approval from someone who is authorized that day, whichever fragment holds it.
 5. No manual is published if one of its fragments includes itself through any chain. A refusal names the fragments at fault.
-6. When any part of a warning changes, asking about the warning finds every published manual that still carries the older part in it. No more are published once the new revision has been saved.
-7. Only writers write, only reviewers approve, and only administrators publish or change who may do what.
+6. When any part of a warning changes, asking about the warning finds every published manual that still carries the older part in it. No more are published once the new revision has been saved, unless it's turned down. Turning down a draft never hides a manual that carries something older than the current revision.
+7. Only writers write, only a revision's author withdraws it, only reviewers approve or reject, and only administrators publish or change who may do what.
 8. A publication's text is its root's with each inclusion replaced, and it lists exactly the revisions in that text.
 9. Nobody is shown a token, apart from the administrator who issues it.
 10. Once a token, a role or a reviewer's dates have been taken away, no request that needs them saves anything, even one that had already begun.
+11. No revision is ever both approved and turned down, even if the two requests arrive together. Turning down is final, and no revision that's turned down is ever published.
+12. Every fragment that a manual's problems name in `unapproved` or `unauthorized_warnings` is in the review queue.
 
 ## Other rules
 - All that a warning includes, at any depth, is part of that warning. That's decided for each manual: the stricter rule holds for a fragment that it uses both inside and outside a warning, and the ordinary one if it's only outside, whatever other manuals do. No mark changes.
 - `unauthorized_warnings` names each marked or included fragment that lacks the approval itself, once. One that doesn't exist is only `missing`.
 - A revision may include a fragment that doesn't exist yet, or one that leads back to it. Only publishing refuses those.
-- A text or an account's name can't contain the character U+0000.
-- A fragment that has been marked as a warning can't be unmarked. Marking one takes a new revision, and so a new approval.
+- A text, a reason or an account's name can't contain the character U+0000.
+- Marking a fragment as a warning takes a new revision, and so a new approval. Once a marked revision is approved, the fragment can never be unmarked.
 - An approval can't be withdrawn. Save a new revision instead.
+- Withdrawing takes the writer role, so an author who has lost it gets 403 `wrong_role`.
+- The outdated search on a fragment whose revisions are all turned down is empty, and not a 404.
+- Each page of the review queue shows that moment. A revision that comes back into the queue has its old place, which may be on a page that was already read.
 - A reviewer who loses the role is no longer authorized, whatever their dates. Revoking only their token doesn't end their authorization.
 - One account's writes take turns. Taking away its token or a role waits for those that are ahead in the queue. A read that has begun may still finish.
 - Setting a reviewer's dates replaces all of their earlier ones, which aren't kept.
@@ -31,8 +36,8 @@ None.
 - Publishing a manual that hasn't changed makes another publication.
 - Days are in UTC.
 - A reviewer's dates limit all approving: nobody approves anything on a day outside them. On the day of publishing, only the approvers of warnings and their parts are looked at again.
-- Publishing never falls back to an older approved revision. If the newest is unapproved, it's refused.
-- A manual "still carries" what its latest publication has. That's outdated from when a newer revision is saved, approved or not. Superseded publications are listed on request.
+- Publishing never passes over a pending revision for an older approved one. If the current one is pending, it's refused.
+- A manual "still carries" what its latest publication has. That's outdated from when a newer revision is saved, approved or not, until every newer one is turned down. Superseded publications are listed on request.
 - A revision's author is the account that saved it. If someone else saves the same words again, their first author may approve them.
 - A stray `}}` is ordinary words, so `{hot}}` includes nothing.
 - One account's load isn't limited.
