@@ -157,6 +157,19 @@ Approvals is tables.Shared { name = "approval" }
 pub fn approvals() -> sql.Rows<Approvals> { Approvals.rows().read_only() }
 pub fn edit_approvals(_: Reviewer) -> sql.Writable<Approvals, sql.Everyone> { Approvals.rows() }
 
+pub type Turndowns {}
+Turndowns is tables.Shared { name = "turndown" }
+
+pub fn turndowns() -> sql.Rows<Turndowns> { Turndowns.rows().read_only() }
+
+pub fn edit_rejections(_: Reviewer) -> sql.Writable<Turndowns, sql.Everyone> {
+  Turndowns.rows().restrict_to("reason is not null")
+}
+
+pub fn edit_withdrawals(_: Writer) -> sql.Writable<Turndowns, sql.Everyone> {
+  Turndowns.rows().restrict_to("reason is null")
+}
+
 pub type Manuals {}
 Manuals is tables.Shared { name = "manual" }
 

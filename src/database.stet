@@ -139,6 +139,33 @@ pub Migrations is db.Schema {
     db.step("check_each_publication", check_each_publication),
     db.step("anchor_each_publication", anchor_each_publication),
     db.step("check_whole_warnings", check_whole_warnings),
+    // A rejection has a reason, and a withdrawal has none.
+    db.step(
+      "create_turndown",
+      """
+        create table turndown (
+          revision_id bigint primary key references revision,
+          account_id bigint not null references account,
+          at timestamptz not null default now(),
+          reason text)
+        """,
+    ),
+    db_rules.on_update("turndown_is_final", "turndown", "false"),
+    db_rules.on_delete("turndown_is_kept", "turndown", "false"),
+    db_rules.on_insert(
+      "author_withdraws_and_others_reject",
+      "turndown",
+      """
+        (new.reason is null)
+          = (new.account_id = (select author_id from revision where id = new.revision_id))
+        """,
+    ),
+    // What's published has an approval, so this also keeps it from being turned down.
+    db_rules.always(
+      "turned_down_has_no_approval",
+      "turndown",
+      "not exists (select 1 from approval a where a.revision_id = turndown.revision_id)",
+    ),
   ]
 }
 

@@ -6,8 +6,8 @@ import server/db
 import server/scenarios { Call, Reply, served_routes, wait }
 import server/test_db
 import ./team {
-  Person, add_manual, add_person, add_reviewer, admin, approve, authorize, revise, test_keys,
-  with_server, write_fragment,
+  Person, Verdict, add_manual, add_person, add_reviewer, admin, approve, authorize, error_of, give,
+  revise, test_keys, with_server, write_fragment,
 }
 
 with scenarios
@@ -48,6 +48,7 @@ fn saved_rows() -> List<List<Text?>> {
   test_db.rows("""
     select t::text from account t union all select t::text from authorized_period t
     union all select t::text from revision t union all select t::text from approval t
+    union all select t::text from turndown t
     union all select t::text from manual t union all select t::text from publication t order by 1
     """)
 }
@@ -88,6 +89,8 @@ const writes: List<(Text, Text, Text)> = [
   ("POST", "/fragments", `{"name":"cold","is_warning":false,"text":"Cold."}`),
   ("POST", "/fragments/:name/revisions", `{"text":"Hotter!"}`),
   ("POST", "/fragments/:name/revisions/:number/approvals", `{      }`),
+  ("POST", "/fragments/:name/revisions/:number/rejection", `{"reason":"Wrong."}`),
+  ("POST", "/fragments/:name/revisions/:number/withdrawal", `{      }`),
   ("POST", "/manuals", `{"name":"iron","root":"hot"}`),
   ("POST", "/manuals/:name/publications", `{      }`),
 ]
@@ -115,7 +118,8 @@ test "nothing is saved for a caller after they've lost the access that it needs"
   set_time_limit(5m)
   (method, pattern, body) = writes[each(0..writes.size)]
   (loss, pause) = (each(Loss.all), each(Pause.all))
-  if loss == :dates and not pattern.ends_with("/approvals") { return }  // Nothing else needs them.
+  is_review = pattern.ends_with("/approvals") or pattern.ends_with("/rejection")
+  if loss == :dates and not is_review { return }  // Nothing else needs them.
 
   with_server(() => {
     (ann, rex) = (add_person("ann", [:writer]), add_reviewer("rex"))
@@ -125,7 +129,15 @@ test "nothing is saved for a caller after they've lost the access that it needs"
     eve = add_person("eve", [:writer, :reviewer, :admin])
     authorize(eve, "2027-01-01", "2027-12-31")
 
-    path = pattern.replace(":id", "{rex.id}").replace(":name", "hot").replace(":number", "1")
+    // Only a revision without an approval can be turned down.
+    turns_down = pattern.ends_with("/rejection") or pattern.ends_with("/withdrawal")
+    if turns_down {
+      revise(if is_review { ann } else { eve }, "hot", "Cold!")
+    }
+
+    number = if turns_down { "2" } else { "1" }
+
+    path = pattern.replace(":id", "{rex.id}").replace(":name", "hot").replace(":number", number)
     reply = race(eve.client.new_request(method, path, body), pause, () => inflict(loss, eve))
     expect match (pause, loss) {
       (:before_it_saves | :before_it_commits, _) => reply.status() is 200 | 201 | 204
@@ -146,6 +158,41 @@ test "of two administrators who revoke each other's tokens at once, one keeps th
     for i, rival in rivals {
       expect rival.client.get("/accounts").status() == if statuses[i] == 204 { 200 } else { 401 }
     }
+  })
+}
+
+// ## Approving and turning down
+
+test "a verdict that's held up while the opposite one is given doesn't stand beside it" {
+  turning_down: Verdict = each(:rejection, :withdrawal)
+  (slow, quick) = each((Verdict.approvals, turning_down), (turning_down, Verdict.approvals))
+  pause: Pause = each(:before_it_saves, :before_it_commits)
+  with_server(() => {
+    // By verdict.
+    people = [add_reviewer("rex"), add_reviewer("sue"), add_person("ann", [:writer])]
+    write_fragment(people[2], "hot", "Hot!")
+    (_, slow_reply, quick_reply) = tasks.all(
+      () => hold_up_next_write(pause, 2s),
+      () => {
+        wait(100ms)
+        give(people[Int(slow)], slow, "hot", 1)
+      },
+      () => {
+        wait(1s)
+        give(people[Int(quick)], quick, "hot", 1)
+      },
+    )
+
+    expect [slow_reply.status(), quick_reply.status()].sorted() == [201, 409]
+    (winner, refusal) = if slow_reply.status() == 201 {
+      (slow, quick_reply)
+    } else {
+      (quick, slow_reply)
+    }
+
+    expect error_of(refusal)
+      == if winner == :approvals { "409 has_approval" } else { "409 turned_down" }
+    expect test_db.rows("select 1 from approval union all select 1 from turndown").size == 1
   })
 }
 

@@ -4,7 +4,7 @@ import json
 import keys { FakeKeys }
 import sql
 import server/db { Schema }
-import server/scenarios { TestClient, as_user }
+import server/scenarios { Reply, TestClient, as_user }
 import server/test_db
 import ./access { Role }
 import ./database
@@ -63,6 +63,28 @@ pub fn revise(writer: Person, name: Str, text: Str) {
 pub fn approve(reviewer: Person, name: Str, number: Int) {
   expect reviewer.client.post("/fragments/{name}/revisions/{number}/approvals", "").status() == 201
 }
+
+// What can be said of a revision. Each is named as its route is.
+pub table Verdict | body: Str {
+  approvals       | ""
+  rejection       | `{"reason":"Wrong."}`
+  withdrawal      | ""
+}
+
+pub fn give(person: Person, verdict: Verdict, name: Str, number: Int) -> Reply {
+  person.client.post("/fragments/{name}/revisions/{number}/{verdict}", verdict.body)
+}
+
+pub fn reject(reviewer: Person, name: Str, number: Int) {
+  expect give(reviewer, :rejection, name, number).status() == 201
+}
+
+pub fn withdraw(author: Person, name: Str, number: Int) {
+  expect give(author, :withdrawal, name, number).status() == 201
+}
+
+// An error's status and code, as in "409 turned_down".
+pub fn error_of(reply: Reply) -> Text { "{reply.status()} {reply.text_at("code")}" }
 
 pub fn add_manual(writer: Person, name: Str, root: Str) {
   body = json.object().put("name", name).put("root", root).finish()
