@@ -61,6 +61,8 @@ test "no reply to anyone else depends on a person's token" {
     for person in [ann, bo] { team.authorize(person, "2027-01-01", "2027-12-31") }
     team.write_fragment(ann, "hot", "Hot!", is_warning: true)
     team.approve(bo, "hot", 1)
+    team.revise(ann, "hot", "Cold!")
+    team.reject(bo, "hot", 2)
     team.add_manual(ann, "kettle", "hot")
     expect admin().post("/manuals/kettle/publications", "").status() == 201
 

@@ -166,6 +166,9 @@ pub Migrations is db.Schema {
       "turndown",
       "not exists (select 1 from approval a where a.revision_id = turndown.revision_id)",
     ),
+    db.step("publish_current_revisions", publish_current_revisions),
+    db.step("keep_current_mark", keep_current_mark),
+    db_rules.drop("warning_stays_marked"),
   ]
 }
 
@@ -307,4 +310,96 @@ const check_whole_warnings: Sql = """
 
     return null;
   end $$
+  """
+
+// This replaces check_publication again, so that a listed revision may have later ones if they're
+// all turned down. That's final, so it needs no lock. src/fragments.stet explains the settings and
+// `offset 0`.
+const publish_current_revisions: Sql = """
+  create or replace function check_publication() returns trigger language plpgsql
+    set jit = off set enable_seqscan = off as $$
+  declare
+    includes_of jsonb;
+    approver_of jsonb;
+    warnings text[];
+    approver_ids bigint[];
+  begin
+    select jsonb_object_agg(r.fragment, r.includes::text), jsonb_object_agg(r.fragment, u.approved_by),
+      array_agg(r.fragment) filter (where r.is_warning)
+    into includes_of, approver_of, warnings
+    from used_revision u join revision r on r.id = u.revision_id where u.publication_id = new.id;
+
+    approver_ids := array(
+      with recursive in_warning (name) as (
+        select unnest(warnings)
+        union
+        select unnest((includes_of ->> name)::text[]) from in_warning)
+      select distinct (approver_of -> name)::bigint from in_warning where approver_of ? name);
+
+    perform from account where id = any(approver_ids) for share;
+    perform from authorized_period where reviewer_id = any(approver_ids) for share;
+    perform from used_revision u join revision r on r.id = u.revision_id
+      join fragment f on f.name = r.fragment
+      where u.publication_id = new.id for share of f;
+
+    if new.published_at <> now() then
+      raise check_violation using constraint = 'publication_is_dated_now';
+    end if;
+
+    if exists (
+      select 1 from unnest(approver_ids) approver_id where not exists (
+        select 1 from authorized_period p join account a on a.id = p.reviewer_id
+        where p.reviewer_id = approver_id and 'reviewer' = any(a.roles)
+          and (new.published_at at time zone 'UTC')::date between p.first_day and p.last_day)
+    ) then
+      raise check_violation using constraint = 'warning_approver_is_authorized';
+    end if;
+
+    if exists (
+      select 1 from used_revision u join revision r on r.id = u.revision_id
+      join fragment f on f.name = r.fragment
+      where u.publication_id = new.id and r.number <> f.latest and exists (
+        select 1 from revision later
+        where later.fragment = f.name and later.number > r.number
+          and not exists (select 1 from turndown t where t.revision_id = later.id offset 0)
+        offset 0)
+    ) then
+      raise check_violation using constraint = 'publication_uses_latest';
+    end if;
+
+    if exists (
+      with listed as (
+        select r.fragment, r.includes from used_revision u join revision r on r.id = u.revision_id
+        where u.publication_id = new.id)
+      select root from manual where name = new.manual
+      union all select unnest(includes) from listed
+      except select fragment from listed
+    ) then
+      raise check_violation using constraint = 'publication_lists_inclusions';
+    end if;
+
+    return null;
+  end $$
+  """
+
+// This replaces the rule warning_stays_marked, and passes over revisions that are turned down. One
+// that's turned down meanwhile can only lift a mark, so writers needn't take turns. Triggers run in
+// the order of their names, so a gap in the numbers is still reported as one.
+const keep_current_mark: Sql = """
+  create function check_mark() returns trigger language plpgsql as $$
+  begin
+    if (
+      select r.is_warning from revision r
+      where r.fragment = new.fragment and r.number < new.number
+        and not exists (select 1 from turndown t where t.revision_id = r.id offset 0)
+      order by r.number desc limit 1
+    ) then
+      raise check_violation using constraint = 'warning_stays_marked';
+    end if;
+
+    return null;
+  end $$;
+  create constraint trigger warning_stays_marked after insert on revision
+    deferrable initially deferred
+    for each row when (not new.is_warning and new.number > 1) execute function check_mark()
   """

@@ -1,10 +1,11 @@
-// Reads a manual as it stands now: the latest revision of each fragment that its root leads to.
+// Reads a manual as it stands now: the current revision of each fragment that its root leads to.
 import error
 import sql { Row }
 import server/db { Tx }
 import server/http
 import ./access
 import ./authorizations
+import ./fragments
 import ./release { Draft, Part }
 import ./syntax { Name }
 
@@ -62,21 +63,22 @@ data Reached is Row { id: Int?, bytes: Int? }
 // which keeps a long chain from scanning the table at every level. Postgres follows inclusions only
 // as their rows are asked for, so the search stops at the first name that's over a limit.
 fn find_revisions(edit tx: Tx, root: Name, limits: Limits) -> List<Int> {
+  fragments.keep_to_indexes(edit tx)
   reached = tx.all<Reached>("""
     with recursive needed (name) as (
       select {root}::text
       union
-      select unnest(latest.includes) from needed, lateral (
-        select r.includes from {access.revisions()} r where r.fragment = needed.name
+      select unnest(current.includes) from needed, lateral (
+        select r.includes from {fragments.standing()} r where r.fragment = needed.name
         order by r.number desc limit 1
-      ) latest
+      ) current
     ), sized as (
-      select latest.id, latest.bytes,
-        count(*) over so_far as total_names, sum(latest.bytes) over so_far as total_bytes
+      select current.id, current.bytes,
+        count(*) over so_far as total_names, sum(current.bytes) over so_far as total_bytes
       from needed left join lateral (
-        select r.id, octet_length(r.text) as bytes from {access.revisions()} r
+        select r.id, octet_length(r.text) as bytes from {fragments.standing()} r
         where r.fragment = needed.name order by r.number desc limit 1
-      ) latest on true
+      ) current on true
       window so_far as (rows unbounded preceding)
     )
     select id, bytes from sized limit (

@@ -37,6 +37,38 @@ pub data Revision is Json, Row {
   text: Text,
 }
 
+// ## Current revisions
+
+// The revisions that aren't turned down. A fragment's current revision is its highest of these.
+// `offset 0` keeps the test to one lookup for each row, where a join might read the whole table.
+pub fn standing() -> sql.Rows<Revisions> {
+  access.revisions().where("""
+    not exists (select 1 from {access.turndowns()} t where t.revision_id = revision.id offset 0)
+    """)
+}
+
+// It's none if every revision is turned down. Fails with 404 if there's no such fragment.
+pub fn current_number(edit tx: Tx, name: Name) -> Int? {
+  error.found(tx.one<Current>("""
+    select (
+      select r.number from {standing()} r where r.fragment = f.name order by r.number desc limit 1
+    ) as number
+    from {access.fragments()} f where f.name = {name}
+    """)).number
+}
+
+data Current is Row { number: Int? }
+
+// Call this before following inclusions. It lasts for the rest of the transaction.
+//
+// Postgres can't estimate such a walk. It would spend 0.3 s compiling even the shortest, and if its
+// statistics were out of date, it might scan a whole table for each fragment.
+pub fn keep_to_indexes(edit tx: Tx) {
+  _ = tx.one<Text>(
+    "select set_config('jit', 'off', true) || set_config('enable_seqscan', 'off', true)"
+  )
+}
+
 // ## Reading
 
 // A list leaves out the texts, which may be long.
@@ -62,7 +94,7 @@ fn latest_revisions() -> sql.Rows<Revisions> {
 }
 
 // Returns the number of the fragment's latest revision, or fails with 404.
-pub fn latest_number(edit tx: Tx, name: Name) -> Int {
+fn latest_number(edit tx: Tx, name: Name) -> Int {
   error.found(tx.one<Int>("select latest from {access.fragments()} where name = {name}"))
 }
 
@@ -100,7 +132,8 @@ fn add_fragment(writer: Writer, edit tx: Tx, new: NewFragment) -> Created<Revisi
   Created(save(writer, edit tx, new.name, number, new.is_warning, new.text))
 }
 
-// Without `is_warning`, the fragment stays as it was.
+// Without `is_warning`, it has the last revision's mark. That's so even if that one was turned
+// down, so that a corrected draft doesn't lose it.
 data NewRevision is Json { is_warning: Bool? = none, text: FragmentText }
 
 fn add_revision(writer: Writer, edit tx: Tx, name: Name, new: NewRevision) -> Created<Revision> {
@@ -114,12 +147,18 @@ fn add_revision(writer: Writer, edit tx: Tx, name: Name, new: NewRevision) -> Cr
   )
 
   // Otherwise a writer could get round the stricter rule for warnings by clearing the mark.
-  is_warning = new.is_warning else was_warning
-  if was_warning and not is_warning {
+  if new.is_warning == false and is_marked(edit tx, name) {
     fail error.conflict("a safety warning can't be unmarked", code: "stays_a_warning")
   }
 
-  Created(save(writer, edit tx, name, number, is_warning, new.text))
+  Created(save(writer, edit tx, name, number, new.is_warning else was_warning, new.text))
+}
+
+fn is_marked(edit tx: Tx, name: Name) -> Bool {
+  mark = tx.one<Bool>(
+    "select is_warning from {standing()} where fragment = {name} order by number desc limit 1"
+  )
+  mark == true
 }
 
 // What it includes needn't exist yet, and may lead back to it. Publishing checks both.

@@ -91,6 +91,19 @@ test "the database keeps a warning marked, and a fragment's latest revision its 
   })
 }
 
+test "the database keeps the current revision's mark, and not that of one that's turned down" {
+  with_server(() => {
+    ann = add_person("ann", [:writer])
+    write_fragment(ann, "hot", "Hot!", is_warning: true)
+    revise(ann, "hot", "Hotter!")
+
+    team.withdraw(ann, "hot", 2)
+    expect breaks_rule("warning_stays_marked", revise_hot(3, latest: 3, is_warning: false))
+    team.withdraw(ann, "hot", 1)
+    expect team.refusal_of(revise_hot(3, latest: 3, is_warning: false)) is none
+  })
+}
+
 test "writers who save at once each get a number of their own" {
   with_server(() => {
     writers = ["ann", "bo", "cy"].map(name => add_person(name, [:writer]))

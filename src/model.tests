@@ -35,10 +35,15 @@ data Edit {
 type Offset = Int where -1 <= it <= 2
 type Periods = List<(Offset, Offset)> where it.size <= 2
 
+// How many revisions before the fragment's highest-numbered.
+type Age = Int where 0 <= it <= 2
+
 type Action =
   | write(Edit)
   | approve(Member, Fragment)
   | approve_first_revision(Member, Fragment)
+  | reject(Member, Fragment, Age)
+  | withdraw(Member, Fragment, Age)
   | authorize(Member, Periods)
   | toggle_role(Member, Role)
   | publish_as(Member, Manual)
@@ -55,6 +60,7 @@ data Revision {
   includes: List<Fragment>,
   is_warning: Bool,
   approvers: List<Member>,  // Earliest first.
+  turned_down_by: Member? = none,
 }
 
 // These three are compared with the server's JSON.
@@ -87,7 +93,10 @@ type Model {
   today: Int = 0,
 }
 
-fn Model.latest(self, fragment: Fragment) -> read Revision? { @revisions[Int(fragment)].last() }
+fn Model.current(self, fragment: Fragment) -> read Revision? {
+  @revisions[Int(fragment)].last_where(revision => revision.turned_down_by is none)
+}
+
 fn Model.id(self, member: Member) -> Int { @accounts[Int(member)].person.id }
 fn Model.holds(self, member: Member, role: Role) -> Bool { @accounts[Int(member)].roles.has(role) }
 
@@ -101,7 +110,7 @@ fn Model.below(self, top: Fragment) -> Set<Fragment> {
   var found = Set<Fragment>()
   for _ in Fragment.all {
     for outer in Fragment.all {
-      if (outer == top or found.has(outer)) and @latest(outer) is some(revision) {
+      if (outer == top or found.has(outer)) and @current(outer) is some(revision) {
         found.extend(revision.includes)
       }
     }
@@ -114,7 +123,7 @@ fn Model.needed_by(self, manual: Manual) -> List<Fragment> {
   Fragment.all.filter(fragment => fragment == manual.root or @below(manual.root).has(fragment))
 }
 
-fn Model.is_marked(self, fragment: Fragment) -> Bool { @latest(fragment)?.is_warning else false }
+fn Model.is_marked(self, fragment: Fragment) -> Bool { @current(fragment)?.is_warning else false }
 
 // Whether it's one of the manual's warnings, or any of those leads to it.
 fn Model.is_in_warning(self, manual: Manual, fragment: Fragment) -> Bool {
@@ -122,7 +131,7 @@ fn Model.is_in_warning(self, manual: Manual, fragment: Fragment) -> Bool {
 }
 
 fn Model.approver(self, manual: Manual, fragment: Fragment) -> Member? {
-  revision = try @latest(fragment)
+  revision = try @current(fragment)
   revision.approvers.first_where(member => {
     not @is_in_warning(manual, fragment) or @is_authorized(member)
   })
@@ -133,13 +142,13 @@ fn names(fragments: [Fragment]) -> List<Text> { fragments.map(fragment => "{frag
 fn Model.problems(self, manual: Manual) -> Problems {
   needed = @needed_by(manual)
   Problems {
-    missing: names(needed.filter(fragment => @latest(fragment) is none)),
+    missing: names(needed.filter(fragment => @current(fragment) is none)),
     circular: names(needed.filter(fragment => @below(fragment).has(fragment))),
     unapproved: names(needed.filter(fragment => {
-      @latest(fragment) is some(revision) and revision.approvers.is_empty()
+      @current(fragment) is some(revision) and revision.approvers.is_empty()
     })),
     unauthorized_warnings: names(needed.filter(fragment => {
-      @latest(fragment) is not none
+      @current(fragment) is not none
         and @is_in_warning(manual, fragment)
         and @approver(manual, fragment) is none
     })),
@@ -147,12 +156,12 @@ fn Model.problems(self, manual: Manual) -> Problems {
 }
 
 fn Model.text(self, fragment: Fragment) -> Text {
-  revision = @latest(fragment) else panic("a missing fragment isn't published")
+  revision = @current(fragment) else panic("a missing fragment isn't published")
   "<{fragment}{revision.number}" + revision.includes.map(inner => " {@text(inner)}").join("") + ">"
 }
 
 fn Model.used(self, manual: Manual, fragment: Fragment) -> Used {
-  revision = @latest(fragment) else panic("a missing fragment isn't published")
+  revision = @current(fragment) else panic("a missing fragment isn't published")
   Used {
     fragment: fragment.name,
     number: revision.number,
@@ -165,9 +174,8 @@ fn Model.used(self, manual: Manual, fragment: Fragment) -> Used {
 }
 
 fn Model.has_older(self, published: Published, fragment: Fragment) -> Bool {
-  published.used.any(used => {
-    used.fragment == fragment.name and used.number < @revisions[Int(fragment)].size
-  })
+  current = @current(fragment) else return false
+  published.used.any(used => used.fragment == fragment.name and used.number < current.number)
 }
 
 fn Model.carriers(self, fragment: Fragment) -> List<Carrier> {
@@ -203,7 +211,7 @@ fn Model.write(edit self, change: Edit) {
   (author, fragment) = (change.author, change.fragment)
   number = @revisions[Int(fragment)].size + 1
   was_warning = @is_marked(fragment)
-  is_warning = change.mark else was_warning
+  is_warning = change.mark else @revisions[Int(fragment)].last()?.is_warning else false
 
   inclusions = change.includes.map(inner => ` {{` + inner.name + `}}`).join("")
   body = json.object().put("text", "<{fragment}{number}{inclusions}>")
@@ -240,11 +248,44 @@ fn Model.approve(edit self, member: Member, fragment: Fragment, number: Int) {
     expect reply.status() == 404
   } else if revision?.author == member or not @is_authorized(member) {
     expect reply.status() == 403
+  } else if revision?.turned_down_by is not none {
+    expect reply.text_at("code") == "turned_down"
   } else {
     edit approvers = @revisions[Int(fragment)][number - 1].approvers
     expect reply.status() == if approvers.has(member) { 409 } else { 201 }
     approvers.push_unique(member)
   }
+}
+
+fn Model.turn_down(edit self, member: Member, verdict: team.Verdict, fragment: Fragment, age: Age) {
+  number = @revisions[Int(fragment)].size - age
+  reply = team.give(@accounts[Int(member)].person, verdict, fragment.name, number)
+  if not @holds(member, if verdict == :rejection { :reviewer } else { :writer }) {
+    expect reply.text_at("code") == "wrong_role"
+  } else if number < 1 {
+    expect reply.status() == 404
+  } else if @refusal_to_turn_down(member, verdict, @revisions[Int(fragment)][number - 1])
+      is some(refusal) {
+    expect team.error_of(reply) == refusal
+  } else {
+    expect reply.status() == 201
+    @revisions[Int(fragment)][number - 1].turned_down_by = member
+    for searched in Fragment.all { @compare_outdated(searched) }
+  }
+}
+
+fn Model.refusal_to_turn_down(
+  self,
+  member: Member,
+  verdict: team.Verdict,
+  revision: Revision,
+) -> Text? {
+  if verdict == :withdrawal and revision.author != member { return "403 not_author" }
+  if verdict == :rejection and revision.author == member { return "403 own_revision" }
+  if verdict == :rejection and not @is_authorized(member) { return "403 not_authorized" }
+  if not revision.approvers.is_empty() { return "409 has_approval" }
+  if revision.turned_down_by is not none { return "409 turned_down" }
+  none
 }
 
 fn date(offset: Int) -> Text {
@@ -311,6 +352,8 @@ fn Model.act(edit self, action: Action) {
     }
     :approve(member, fragment) => @approve(member, fragment, @revisions[Int(fragment)].size)
     :approve_first_revision(member, fragment) => @approve(member, fragment, 1)
+    :reject(member, fragment, age) => @turn_down(member, :rejection, fragment, age)
+    :withdraw(member, fragment, age) => @turn_down(member, :withdrawal, fragment, age)
     :authorize(member, periods) => @authorize(member, periods)
     :toggle_role(member, role) => @toggle_role(member, role)
     :publish_as(member, manual) => @publish(manual, member)
@@ -324,7 +367,7 @@ fn Model.act(edit self, action: Action) {
 // ## Comparing
 
 fn Model.compare_outdated(self, fragment: Fragment) {
-  if @latest(fragment) is none { return }
+  if @revisions[Int(fragment)].is_empty() { return }
   (path, carriers) = ("/fragments/{fragment}/outdated", @carriers(fragment))
   expect admin().get("{path}?include_superseded=true").json_at("items") == json.encode(carriers)
   expect admin().get(path).json_at("items")
@@ -359,6 +402,10 @@ fn reviewed(
   mark: Bool? = none,
 ) -> Action {
   :write(Edit { author, fragment, includes, mark, is_reviewed: true })
+}
+
+fn drafted(author: Member, fragment: Fragment, includes: Inclusions, mark: Bool? = none) -> Action {
+  :write(Edit { author, fragment, includes, mark, is_reviewed: false })
 }
 
 // At first all three manuals are published, and they share the warning d. The kettle gets to it by
@@ -494,5 +541,41 @@ test "every inclusion and every period counts, and the earliest approval is the 
       (:authorize(:bo, [(0, 0), (2, 2)]), :iron),
       (:authorize(:bo, [(2, 2), (0, 0)]), :iron),
     ]) == [4, 1, 3]
+  })
+}
+
+test "a draft that's turned down blocks nothing, and hides no older part of a warning" {
+  set_time_limit(5m)
+  (turned_down, changed) =
+    (each(Fragment.c, Fragment.d, Fragment.e), each(Fragment.c, Fragment.d, Fragment.e))
+  with_server(() => {
+    expect compare(
+      nest_in_warning() + [
+        (drafted(:ann, turned_down, []), :kettle),  // Refused. The draft leads to nothing.
+        (:reject(:bo, turned_down, 0), :kettle),
+        (reviewed(:cy, changed, []), :toaster),  // The kettle is now outdated.
+        (drafted(:ann, turned_down, [:a]), :toaster),
+        (:withdraw(:ann, turned_down, 0), :toaster),
+      ]
+    )[Int(Manual.kettle)] == 3
+  })
+}
+
+test "drafts are turned down in any order, and their marks go with them" {
+  set_time_limit(5m)
+  fragment: Fragment = each(:c, :d, :e)  // Unmarked, marked and new.
+  (first, second): (Age, Age) = each((0, 1), (1, 0))
+  with_server(() => {
+    _ = compare([
+      (reviewed(:bo, :b, [:c, :e]), :toaster),
+      (drafted(:ann, fragment, [], mark: true), :toaster),
+      (drafted(:cy, fragment, []), :toaster),
+      (:reject(:bo, fragment, first), :toaster),
+      (drafted(:ann, fragment, [], mark: false), :toaster),  // Refused, for the other draft's mark.
+      (:reject(:bo, fragment, second), :toaster),
+      (drafted(:ann, fragment, []), :toaster),  // It's still marked.
+      (:withdraw(:ann, fragment, 0), :toaster),
+      (reviewed(:ann, fragment, [], mark: false), :toaster),
+    ])
   })
 }

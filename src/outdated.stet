@@ -25,8 +25,9 @@ fn list_outdated(
   filter: Filter,
   paging: owned.Wanted<100>,
 ) -> Page<Carrier> {
-  latest = fragments.latest_number(edit tx, name)
-  with_older_parts = publications_with_older_parts(edit tx, name, latest)
+  // If it has none, it was never approved or published, and no row matches.
+  current = fragments.current_number(edit tx, name)
+  with_older_parts = publications_with_older_parts(edit tx, name, current)
   var carriers: sql.Rows<Carrier> = """
     select p.manual, p.number as publication, r.number as revision, exists (
       select 1 from {access.publications()} later
@@ -35,7 +36,7 @@ fn list_outdated(
     from {access.revisions()} r
     join {access.used_revisions()} u on u.revision_id = r.id
     join {access.publications()} p on p.id = u.publication_id
-    where r.fragment = {name} and (r.number < {latest} or p.id = any({with_older_parts}))
+    where r.fragment = {name} and (r.number < {current} or p.id = any({with_older_parts}))
     """
   if not filter.include_superseded { carriers = carriers.where("not is_superseded") }
   tx.page<Carrier>(carriers, "manual, publication", paging.page())
@@ -51,26 +52,22 @@ fn list_outdated(
 //
 // As in src/drafts.stet, each lateral subquery is one lookup in an index. `offset 0` keeps the last
 // from being merged into a join, which might scan every publication's list.
-fn publications_with_older_parts(edit tx: Tx, name: Name, number: Int) -> List<Int> {
-  // Postgres can't estimate the walk. It would spend 0.3 s compiling even the shortest, and if its
-  // statistics were out of date, it might scan a whole table for each part.
-  _ = tx.one<Text>(
-    "select set_config('jit', 'off', true) || set_config('enable_seqscan', 'off', true)"
-  )
+fn publications_with_older_parts(edit tx: Tx, name: Name, number: Int?) -> List<Int> {
+  fragments.keep_to_indexes(edit tx)
   tx.all<Int>("""
     with recursive part (name) as (
       select unnest(r.includes) from {access.revisions()} r
       where r.fragment = {name} and r.number = {number} and r.is_warning
       union
-      select unnest(latest.includes) from part, lateral (
-        select r.id, r.includes from {access.revisions()} r where r.fragment = part.name
+      select unnest(current.includes) from part, lateral (
+        select r.id, r.includes from {fragments.standing()} r where r.fragment = part.name
         order by r.number desc limit 1
-      ) latest, lateral (
-        select 1 from {access.used_revisions()} u where u.revision_id = latest.id limit 1
+      ) current, lateral (
+        select 1 from {access.used_revisions()} u where u.revision_id = current.id limit 1
       ) published
     )
     select distinct used.publication_id from part, lateral (
-      select r.id from {access.revisions()} r where r.fragment = part.name
+      select r.id from {fragments.standing()} r where r.fragment = part.name
       order by r.number desc offset 1
     ) older, lateral (
       select u.publication_id from {access.used_revisions()} u where u.revision_id = older.id offset 0

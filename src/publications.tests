@@ -156,6 +156,19 @@ test "the database refuses a publication that leaves out a fragment, or has an o
   })
 }
 
+test "the database takes an earlier revision only once every later one is turned down" {
+  with_server(() => {
+    (ann, rex) = set_up_kettle()
+    revise(ann, "hot", "Warm.")
+    revise(ann, "hot", "Cold.")
+    first = each(2, 3)
+    team.reject(rex, "hot", first)
+    expect breaks_rule("publication_uses_latest", publish_directly([1, 2, 3]))
+    team.withdraw(ann, "hot", 5 - first)
+    expect team.refusal_of(publish_directly([1, 2, 3])) is none
+  })
+}
+
 test "a refusal names every offending fragment, and publishes nothing" {
   with_server(() => {
     (ann, _) = set_up_kettle()
