@@ -9,13 +9,14 @@ import server/row
 import server/row_ids { Id }
 import server/verbs { Verbs }
 import ./access { Bearer, Revisions, Writer }
+import ./approvals { Turndown }
 import ./syntax { Name }
 
 const max_text_bytes = 200_000
 
 pub fn add_routes(edit router: http.Router<Bearer>) {
   router.read("GET /fragments", list_fragments)
-  router.read("GET /fragments/:name", show_latest)
+  router.read("GET /fragments/:name", show_fragment)
   router.query("GET /fragments/:name/revisions", list_revisions)
   router.read("GET /fragments/:name/revisions/:number", show_revision)
 
@@ -26,7 +27,10 @@ pub fn add_routes(edit router: http.Router<Bearer>) {
   })
 }
 
-pub data Revision is Json, Row {
+pub type State = pending | approved | rejected | withdrawn
+pub State is Row
+
+pub data Revision {
   id: Id<Revisions>,
   fragment: Text,
   number: Int,
@@ -35,7 +39,13 @@ pub data Revision is Json, Row {
   saved_at: Moment,
   includes: List<Text>,
   text: Text,
+  state: State,
+  turned_down: Turndown? = none,
 }
+
+pub Revision is Json { writes_null = true }
+pub Revision is Row { skip turned_down }
+pub Revision is row_ids.Searchable
 
 // ## Current revisions
 
@@ -78,19 +88,53 @@ data Summary is Json, Row {
   is_warning: Bool,
   author_id: Int,
   saved_at: Moment,
+  state: State,
+}
+
+// A revision, and the columns of its Turndown if it has one.
+data Stored is Row { revision: Revision, account_id: Int?, at: Moment?, reason: Text? }
+
+fn Stored.shown(take self) -> Revision {
+  if @account_id is some(account_id) and @at is some(at) {
+    return Revision { ..@revision, turned_down: Turndown { account_id, at, reason: @reason } }
+  }
+
+  @revision
+}
+
+fn with_states() -> sql.Rows<Stored> {
+  """
+    select r.*, t.account_id, t.at, t.reason, case
+      when t.reason is not null then 'rejected'
+      when t.revision_id is not null then 'withdrawn'
+      when exists (select 1 from {access.approvals()} a where a.revision_id = r.id offset 0)
+        then 'approved'
+      else 'pending'
+    end as state
+    from {access.revisions()} r left join {access.turndowns()} t on t.revision_id = r.id
+    """
+}
+
+// Each fragment's current revision, or its highest-numbered if they're all turned down.
+fn one_of_each() -> sql.Rows<Stored> {
+  """
+    select f.name as fragment, s.id, s.number, s.is_warning, s.author_id, s.saved_at, s.includes,
+      s.text, s.state, s.account_id, s.at, s.reason
+    from {access.fragments()} f, lateral (
+      select * from {with_states()} shown where shown.fragment = f.name and shown.number = coalesce(
+        (select r.number from {standing()} r where r.fragment = f.name order by r.number desc limit 1),
+        f.latest)
+      offset 0
+    ) s
+    """
 }
 
 fn list_fragments(_: SignedIn<Bearer>, paging: owned.Wanted<100>) -> Page<Summary> {
-  db.page<Summary>(latest_revisions(), "fragment", paging.page())
+  db.page<Summary>(one_of_each(), "fragment", paging.page())
 }
 
-fn show_latest(_: SignedIn<Bearer>, name: Name) -> Revision {
-  error.found(db.one<Revision>("select * from {latest_revisions()} where fragment = {name}"))
-}
-
-fn latest_revisions() -> sql.Rows<Revisions> {
-  access.revisions()
-    .where("(fragment, number) in (select f.name, f.latest from {access.fragments()} f)")
+fn show_fragment(_: SignedIn<Bearer>, name: Name) -> Revision {
+  error.found(db.one<Stored>("select * from {one_of_each()} s where fragment = {name}")).shown()
 }
 
 // Returns the number of the fragment's latest revision, or fails with 404.
@@ -105,15 +149,13 @@ fn list_revisions(
   paging: owned.Wanted<100>,
 ) -> Page<Summary> {
   _ = latest_number(edit tx, name)
-  tx.page<Summary>(access.revisions().where("fragment = {name}"), "number", paging.page())
+  tx.page<Summary>(with_states().where("fragment = {name}"), "number", paging.page())
 }
 
 fn show_revision(_: SignedIn<Bearer>, name: Name, number: Int) -> Revision {
-  error.found(
-    db.one<Revision>(
-      "select * from {access.revisions()} where fragment = {name} and number = {number}"
-    )
-  )
+  found =
+    db.one<Stored>("select * from {with_states()} s where fragment = {name} and number = {number}")
+  error.found(found).shown()
 }
 
 // ## Writing
@@ -177,6 +219,6 @@ fn save(
   row.required(tx.execute_one<Revision>("""
     insert into {access.edit_revisions(writer)} (fragment, number, is_warning, author_id, includes, text)
     values ({name}, {number}, {is_warning}, {writer.id}, {source.includes}::text[], {text})
-    returning *
+    returning *, 'pending' as state
     """))
 }

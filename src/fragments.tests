@@ -143,3 +143,45 @@ test "each fragment has revisions of its own" {
     }
   })
 }
+
+test "a revision is shown with its state, and a fragment as its current revision or else its last" {
+  with_server(() => {
+    (ann, rex) = (add_person("ann", [:writer]), team.add_reviewer("rex"))
+    path = "/fragments/hot/revisions"
+    for saved in [
+      ann.client.post("/fragments", `{"name":"hot","is_warning":false,"text":"1"}`),
+      ann.client.post(path, `{"text":"2"}`),
+    ] {
+      expect saved.text_at("state") == "pending" and saved.json_at("turned_down") == "null"
+    }
+
+    rejection = team.give(rex, :rejection, "hot", 2).body
+    expect is_shown_as(1, "pending")
+    withdrawal = team.give(ann, :withdrawal, "hot", 1).body
+    expect is_shown_as(2, "rejected")
+    revise(ann, "hot", "3")
+    team.approve(rex, "hot", 3)
+    team.approve(team.add_reviewer("sue"), "hot", 3)
+    expect is_shown_as(3, "approved")
+    revise(ann, "hot", "4")
+    expect is_shown_as(4, "pending")
+
+    listed = admin().get(path)
+    expect listed.int_at("items.size") == 4 and not listed.contains("turned_down")
+    records: List<Text> = [withdrawal, rejection, "null", "null"]
+    for at, state in ["withdrawn", "rejected", "approved", "pending"] {
+      shown = admin().get("{path}/{at + 1}")
+      expect shown.text_at("text") == "{at + 1}" and shown.json_at("turned_down") == records[at]
+      expect shown.text_at("state") == state and listed.text_at("items.{at}.state") == state
+    }
+  })
+}
+
+// Whether both reads of "hot", which is the only fragment, have this revision.
+fn is_shown_as(number: Int, state: Str) -> Bool {
+  listed = admin().get("/fragments")
+  admin().get("/fragments/hot").body == admin().get("/fragments/hot/revisions/{number}").body
+    and listed.int_at("items.size") == 1
+    and listed.int_at("items.0.number") == number
+    and listed.text_at("items.0.state") == state
+}
