@@ -29,7 +29,7 @@ pub const first_admin_id = 1
 const no_rank = 0
 
 // An account, and the stored token that it signed in with. The first administrator has none.
-pub type Bearer { account_id: Int, token_hash: List<u8>? }
+pub type Bearer { pub readonly account_id: Int, token_hash: List<u8>? }
 
 data TokenOwner is Row { id: Int }
 

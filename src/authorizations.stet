@@ -64,3 +64,10 @@ pub fn roster_of(edit tx: Tx, account_ids: [Int]) -> Roster {
 
   roster
 }
+
+// Returns the ids of all the reviewers who may approve today.
+pub fn authorized_today(edit tx: Tx) -> List<Int> {
+  with_dates = tx.all<Int>("select distinct reviewer_id from {access.periods()}")
+  reviewers = roster_of(edit tx, with_dates)
+  roster.authorized_on(reviewers, today(edit tx))
+}

@@ -12,6 +12,7 @@ import ./access { Bearer }
 import ./accounts
 import ./database
 import ./outdated
+import ./queue
 import ./refusals
 import ./publications
 import ./manuals
@@ -27,6 +28,7 @@ fn add_routes(edit router: http.Router<Bearer>) {
   manuals.add_routes(edit router)
   publications.add_routes(edit router)
   outdated.add_routes(edit router)
+  queue.add_routes(edit router)
   router.health("/healthz", () => true)
 }
 

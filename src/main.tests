@@ -42,6 +42,10 @@ fn set_up_team(name: Str) -> Customer {
   body = `{"text":"Spare.","is_warning":false}`
   expect writer.client.post("/fragments/{name}-spare/revisions", body).status() == 201
 
+  write_fragment(writer, "{name}-draft", "Draft, says {name}.")
+  queued = reader.client.get("/review-queue?limit=1").text_at("next")
+  expect reader.client.get("/review-queue?limit=1&after={queued}").status() == 200
+
   admins_only = "POST PUT DELETE /accounts/*"
   Customer {
     people: [boss.client, writer.client, reviewer.client, reader.client],

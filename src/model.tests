@@ -85,11 +85,13 @@ data Problems is Json {
 data Published { text: Text, used: List<Used>, below: List<Set<Fragment>> }
 data Account { person: Person, roles: List<Role>, days: List<(Int, Int)> }
 
-// Each list has an entry for every case of its type. Days count from the first of March.
+// The first three lists have an entry for every case of their type. Days count from the first of
+// March.
 type Model {
   accounts: List<Account>,
   revisions: List<List<Revision>> = Fragment.all.map(_ => List<Revision>()),
   published: List<List<Published>> = Manual.all.map(_ => List<Published>()),
+  saved: List<(Fragment, Int)> = [],  // Each revision's fragment and number, earliest first.
   today: Int = 0,
 }
 
@@ -201,6 +203,32 @@ fn Model.carriers(self, fragment: Fragment) -> List<Carrier> {
   found
 }
 
+// In the form of team.queue_of. With a member, it has just what they could approve now.
+fn Model.queue(self, only_for: Member? = none) -> List<Text> {
+  var found = List<Text>()
+  for (fragment, number) in @saved {
+    revision = @current(fragment) else continue
+    if revision.number != number { continue }
+    if only_for is some(member)
+        and (not @is_authorized(member)
+          or revision.author == member
+          or revision.approvers.has(member)) {
+      continue
+    }
+
+    in_warning =
+      Fragment.all.any(top => @is_marked(top) and (top == fragment or @below(top).has(fragment)))
+    mark = if in_warning { "!" } else { "" }
+    if revision.approvers.is_empty() {
+      found.push("{fragment}/{number} approval{mark}")
+    } else if in_warning and not revision.approvers.any(approver => @is_authorized(approver)) {
+      found.push("{fragment}/{number} renewal{mark}")
+    }
+  }
+
+  found
+}
+
 // ## Acting on both
 
 fn Model.post(self, member: Member, path: Str, body: Str = "") -> Reply {
@@ -233,6 +261,7 @@ fn Model.write(edit self, change: Edit) {
     expect reply.int_at("number") == number
     revision = Revision { number, author, includes: change.includes, is_warning, approvers: [] }
     @revisions[Int(fragment)].push(revision)
+    @saved.push((fragment, number))
     if change.is_reviewed {
       @approve(Member.all[(Int(author) + 1) % 3], fragment, number)
     }
@@ -374,6 +403,19 @@ fn Model.compare_outdated(self, fragment: Fragment) {
     == json.encode(carriers.filter(carrier => not carrier.is_superseded))
 }
 
+fn Model.compare_queue(self, member: Member, manual: Manual) {
+  person = @accounts[Int(member)].person
+  queue = team.queue_of(person)
+  expect queue == @queue()
+  expect team.queue_of(person, "for_me=true") == @queue(only_for: member)
+
+  // Whatever the model says, no manual waits for a review that nobody is asked for.
+  problems = read_problems(admin().get("/manuals/{manual}/problems").body)
+  for name in problems.unapproved + problems.unauthorized_warnings {
+    expect queue.any(item => item.starts_with("{name}/"))
+  }
+}
+
 fn Model.compare_approvals(self, fragment: Fragment) {
   for revision in @revisions[Int(fragment)] {
     reply = admin().get("/fragments/{fragment}/revisions/{revision.number}/approvals")
@@ -436,9 +478,10 @@ fn set_up() -> Model {
 // Returns how many publications each manual ends with.
 fn compare(steps: [(Action, Manual)]) -> List<Int> {
   var model = set_up()
-  for (action, manual) in steps {
+  for at, (action, manual) in steps {
     model.act(action)
     model.publish(manual)
+    model.compare_queue(Member.all[at % 3], manual)
   }
 
   for fragment in Fragment.all {

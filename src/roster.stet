@@ -23,3 +23,9 @@ pub fn authorizes(roster: Roster, reviewer_id: Int, day: Date) -> Bool {
     period => period.first_day.day_number() <= day.day_number() <= period.last_day.day_number()
   )
 }
+
+pub fn authorized_on(roster: Roster, day: Date) -> List<Int> {
+  claim every id: Int { result.has(id) == is_authorized(roster, id, day) }
+
+  roster.keys().filter(id => authorizes(roster, id, day))
+}

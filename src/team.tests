@@ -86,6 +86,23 @@ pub fn withdraw(author: Person, name: Str, number: Int) {
 // An error's status and code, as in "409 turned_down".
 pub fn error_of(reply: Reply) -> Text { "{reply.status()} {reply.text_at("code")}" }
 
+// Follows the queue's pages. Each item is "fragment/number need", and then "!" if it's in a
+// warning.
+pub fn queue_of(person: Person, query: Str = "") -> List<Text> {
+  var found = List<Text>(), after = ""
+  loop {
+    page = json.parse(person.client.get("/review-queue?after={after}&{query}").body)
+    for item in page.at("items").items() {
+      mark = if item.at("in_warning").bool() { "!" } else { "" }
+      found.push(
+        "{item.at("fragment").text()}/{item.at("number").int()} {item.at("need").text()}{mark}"
+      )
+    }
+
+    after = page.at("next").opt_text() else return found
+  }
+}
+
 pub fn add_manual(writer: Person, name: Str, root: Str) {
   body = json.object().put("name", name).put("root", root).finish()
   expect writer.client.post("/manuals", body).status() == 201
