@@ -195,3 +195,16 @@ test "an earlier publication keeps its text and its credits, and is found when i
     expect search("shock") == ["drill/1:1 false"]
   })
 }
+
+test "an earlier database opens with nothing turned down, and its revisions can be" {
+  steps = database.Migrations.steps[..earlier_migrations]
+  test_db.run(main.main, steps, inserts: [earlier_rows], () => {
+    listed = admin().get("/fragments/volts/revisions")
+    expect listed.text_at("items.0.state") == "pending"
+    expect listed.text_at("items.1.state") == "approved"
+
+    rex = add_reviewer("rex")
+    team.reject(rex, "volts", 1)
+    expect team.queue_of(rex) == ["volts/2 renewal!"]
+  })
+}
