@@ -1,15 +1,6 @@
 #!/usr/bin/env python3
 """Runs the deepest warning that the limits allow through the built program."""
-import time
-
-from driver import ADMIN, MAX_FRAGMENTS, call, include, publish, refusal, run
-
-
-def promptly(action, *arguments):
-    began = time.monotonic()
-    result = action(*arguments)
-    assert time.monotonic() - began < 10, (action.__name__, arguments)
-    return result
+from driver import ADMIN, MAX_FRAGMENTS, call, include, promptly, publish, refusal, run
 
 
 def deepest_warning(team):

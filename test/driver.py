@@ -21,6 +21,13 @@ def call(token, method, path, body=None, status=200):
     return json.loads(reply) if reply else None
 
 
+def promptly(action, *arguments):
+    began = time.monotonic()
+    result = action(*arguments)
+    assert time.monotonic() - began < 10, (action.__name__, arguments)
+    return result
+
+
 def wait_until_serving():
     for _ in range(300):
         try:
@@ -33,9 +40,12 @@ def wait_until_serving():
 class Team:
     def __init__(self):
         self.writer, _ = self.add_person("writer")
-        self.reviewer, reviewer_id = self.add_person("reviewer")
-        always = {"periods": [{"first_day": "0001-01-01", "last_day": "9999-12-31"}]}
-        call(ADMIN, "PUT", f"/accounts/{reviewer_id}/authorization", always, 204)
+        self.reviewer, self.reviewer_id = self.add_person("reviewer")
+        self.authorize_until("9999-12-31")
+
+    def authorize_until(self, last_day):
+        dates = {"periods": [{"first_day": "0001-01-01", "last_day": last_day}]}
+        call(ADMIN, "PUT", f"/accounts/{self.reviewer_id}/authorization", dates, 204)
 
     def add_person(self, role):
         account = call(ADMIN, "POST", "/accounts", {"name": role, "roles": [role]}, 201)["id"]

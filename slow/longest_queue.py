@@ -1,0 +1,49 @@
+#!/usr/bin/env python3
+"""Withdraws a draft of each part of the deepest warning, and then has them all await renewal.
+
+It takes two minutes, so the gate leaves it out. After `stet build`, run it from the project's top:
+DATA=$(mktemp -d) PORT=8099 PROGRAM=tmp/main kit/bin/with-database slow/longest_queue.py
+"""
+import sys
+from concurrent.futures import ThreadPoolExecutor
+from datetime import datetime, timedelta, timezone
+from pathlib import Path
+
+sys.path.insert(0, str(Path(__file__).resolve().parent.parent / "test"))
+from driver import ADMIN, MAX_FRAGMENTS, call, include, promptly, publish, run
+
+
+def whole_queue():
+    items, after = [], ""
+    while after is not None:
+        page = promptly(call, ADMIN, "GET", f"/review-queue?after={after}")
+        items += page["items"]
+        after = page.get("next")
+    return items
+
+
+def longest_queue(team):
+    def draft_and_withdraw(name):
+        promptly(call, team.writer, "POST", f"/fragments/{name}/revisions", {"text": "500 V"}, 201)
+        promptly(call, team.writer, "POST", f"/fragments/{name}/revisions/2/withdrawal", None, 201)
+
+    names = [f"link-{at}" for at in range(MAX_FRAGMENTS)]
+    root, last = names[0], names[-1]
+    chain = {outer: include(inner) for outer, inner in zip(names, names[1:])}
+    team.add_manual(root, chain | {last: "50 V"}, marks_all=False)
+    with ThreadPoolExecutor(4) as pool:
+        list(pool.map(draft_and_withdraw, names))
+
+    published = promptly(publish, root)
+    assert published["text"] == "50 V"
+    assert [used["number"] for used in published["revisions"]] == [1] * MAX_FRAGMENTS
+    assert promptly(call, ADMIN, "GET", f"/fragments/{root}/outdated")["items"] == []
+    assert whole_queue() == []
+
+    team.authorize_until(str(datetime.now(timezone.utc).date() - timedelta(days=1)))
+    queue = whole_queue()
+    assert sorted(item["fragment"] for item in queue) == sorted(names)
+    assert {(item["number"], item["in_warning"], item["need"]) for item in queue} == {(1, True, "renewal")}
+
+
+run(longest_queue)
