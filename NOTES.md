@@ -1,10 +1,11 @@
 # Notes
 
 ## Open questions
-None.
+- Should a former name still reach a manual's publications? Renaming lists four things that get 404 by a former name, and reading publications isn't one. By rule 1 a link to a publication keeps working, so every name that a manual has had reads all of its publications, and their list.
+- Which name should an earlier publication show? By rule 1 its `manual` stays the name that it was published under, in the list too.
 
 ## Rules that always hold
-1. A publication reads the same forever, and so does each revision that it lists.
+1. A publication reads the same forever, even if its manual is renamed, and so does each revision that it lists.
 2. Nobody approves a revision that they wrote, whatever roles they hold.
 3. Nothing unapproved is published, however deeply it is nested.
 4. No word of a safety warning is published without an approval from someone who is authorized that day, whichever fragment holds it.
@@ -16,6 +17,9 @@ None.
 10. Once a token, a role or a reviewer's dates have been taken away, no request that needs them saves anything, even one that had already begun.
 11. No revision is ever both approved and turned down, even if the two requests arrive together. Turning down is final, and no revision that's turned down is ever published.
 12. Every fragment that a manual's problems name in `unapproved` or `unauthorized_warnings` is in the review queue.
+13. No name ever belongs to two manuals, even if the requests arrive together. A name that a manual has, or once had, is kept for it.
+14. A manual's publications are numbered from 1 with no gap or repeat, even if it's renamed while it's being published.
+15. Renaming never adds a manual to the outdated search, or drops one from it.
 
 ## Other rules
 - All that a warning includes, at any depth, is part of that warning. That's decided for each manual: the stricter rule holds for a fragment that it uses both inside and outside a warning, and the ordinary one if it's only outside, whatever other manuals do. No mark changes.
@@ -31,7 +35,9 @@ None.
 - One account's writes take turns. Taking away its token or a role waits for those that are ahead in the queue. A read that has begun may still finish.
 - Setting a reviewer's dates replaces all of their earlier ones, which aren't kept.
 - The first administrator's roles can't be changed, and it has no token but ADMIN_TOKEN.
-- Nothing is renamed or deleted: not an account, a fragment or a manual. A manual keeps its root.
+- No account, fragment or manual is deleted, and only a manual can be renamed. It keeps its id, its root and its publications.
+- Once a rename has been answered, nothing is published under the former name. A request to publish that had already begun gets 404.
+- Each page of the manuals or of the outdated search goes by the names at that moment. A manual that's renamed between two pages moves to its new place, which may be on a page that was already read, or on one that's still to come.
 - A publication credits each revision to its earliest approver, and each part of a warning to the earliest who is authorized that day.
 - Publishing a manual that hasn't changed makes another publication.
 - Days are in UTC.
