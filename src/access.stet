@@ -181,6 +181,12 @@ pub Manuals is row_ids.Table {
 pub fn manuals() -> sql.Rows<Manuals> { Manuals.rows().read_only() }
 pub fn edit_manuals(_: Writer) -> sql.Writable<Manuals, sql.Everyone> { Manuals.rows() }
 
+// The database adds to these itself, whenever a manual gets a name.
+pub type ManualNames {}
+ManualNames is tables.Shared { name = "manual_name" }
+
+pub fn manual_names() -> sql.Rows<ManualNames> { ManualNames.rows().read_only() }
+
 pub type Publications {}
 Publications is tables.Shared { name = "publication" }
 

@@ -169,6 +169,9 @@ pub Migrations is db.Schema {
     db.step("publish_current_revisions", publish_current_revisions),
     db.step("keep_current_mark", keep_current_mark),
     db_rules.drop("warning_stays_marked"),
+    db.step("keep_manual_names", keep_manual_names),
+    db_rules.on_update("manual_name_is_final", "manual_name", "false"),
+    db_rules.on_delete("manual_name_is_kept", "manual_name", "false"),
   ]
 }
 
@@ -402,4 +405,26 @@ const keep_current_mark: Sql = """
   create constraint trigger warning_stays_marked after insert on revision
     deferrable initially deferred
     for each row when (not new.is_warning and new.number > 1) execute function check_mark()
+  """
+
+// manual_name has every name that a manual has or once had, and manual.name is its present one.
+//
+// The trigger takes the name before the manual's row is written. So two transactions that want one
+// name meet at its `on conflict`, where the later one waits and, being serializable, runs again.
+const keep_manual_names: Sql = """
+  create table manual_name (
+    name text primary key,
+    manual_id bigint not null,
+    unique (name, manual_id));
+  create function keep_name() returns trigger language plpgsql as $$
+  begin
+    insert into manual_name values (new.name, new.id) on conflict do nothing;
+    return new;
+  end $$;
+  create trigger keep_name before insert or update of name on manual
+    for each row execute function keep_name();
+  insert into manual_name select name, id from manual;
+  alter table manual_name add foreign key (manual_id) references manual deferrable initially deferred;
+  alter table manual add constraint manual_owns_its_name
+    foreign key (name, id) references manual_name (name, manual_id)
   """

@@ -6,6 +6,7 @@ import sql { Row }
 import server/db { Page, Tx }
 import server/http { Created, SignedIn }
 import server/owned
+import server/row
 import server/row_ids { Id }
 import server/verbs { Verbs }
 import ./access { Bearer, Manuals, Writer }
@@ -29,6 +30,13 @@ pub fn find(edit tx: Tx, name: Name) -> Manual {
   error.found(tx.one<Manual>("select id, name, root from {access.manuals()} where name = {name}"))
 }
 
+// The manual that has this name, or once had it.
+pub fn owner_of(edit tx: Tx, name: Name) -> Id<Manuals>? {
+  tx.one<Id<Manuals>>("select manual_id from {access.manual_names()} where name = {name}")
+}
+
+fn name_taken() -> error.Error { error.conflict("a manual has that name", code: "name_taken") }
+
 fn list_manuals(_: SignedIn<Bearer>, paging: owned.Wanted<100>) -> Page<Manual> {
   db.page<Manual>(access.manuals(), "name", paging.page())
 }
@@ -48,9 +56,10 @@ fn add_manual(writer: Writer, edit tx: Tx, new: NewManual) -> Created<Manual> {
     fail error.conflict("no fragment has the root's name", code: "missing_root")
   }
 
+  if owner_of(edit tx, new.name) is not none { fail name_taken() }
   added = tx.execute_one<Manual>("""
     insert into {access.edit_manuals(writer)} (name, root) values ({new.name}, {new.root})
-    on conflict (name) do nothing returning id, name, root
+    returning id, name, root
     """)
-  Created(added else fail error.conflict("a manual has that name", code: "name_taken"))
+  Created(row.required(added))
 }
