@@ -172,6 +172,15 @@ pub Migrations is db.Schema {
     db.step("keep_manual_names", keep_manual_names),
     db_rules.on_update("manual_name_is_final", "manual_name", "false"),
     db_rules.on_delete("manual_name_is_kept", "manual_name", "false"),
+    db.step("tie_publications_to_manuals", tie_publications_to_manuals),
+    db_rules.on_insert(
+      "publication_follows_another",
+      "publication",
+      """
+        new.number = 1 or exists (
+          select 1 from publication p where p.manual_id = new.manual_id and p.number = new.number - 1)
+        """,
+    ),
   ]
 }
 
@@ -427,4 +436,30 @@ const keep_manual_names: Sql = """
   alter table manual_name add foreign key (manual_id) references manual deferrable initially deferred;
   alter table manual add constraint manual_owns_its_name
     foreign key (name, id) references manual_name (name, manual_id)
+  """
+
+// publication.manual stays the name that it was published under, and manual_id says whose it is.
+// The trigger fills that in, so an earlier build can go on publishing.
+//
+// publication_is_final would refuse the fill. It's off only inside this transaction, which has the
+// table locked. The tables are locked in the order that a request reads them.
+const tie_publications_to_manuals: Sql = """
+  lock table manual, publication;
+  alter table publication add column manual_id bigint;
+  alter table publication disable trigger user;
+  update publication p set manual_id = n.manual_id from manual_name n where n.name = p.manual;
+  alter table publication enable trigger user;
+  alter table publication
+    alter column manual_id set not null,
+    add constraint publication_number_is_unique unique (manual_id, number),
+    drop constraint publication_manual_fkey,
+    add constraint publication_manual_fkey
+      foreign key (manual, manual_id) references manual_name (name, manual_id);
+  create function find_manual() returns trigger language plpgsql as $$
+  begin
+    new.manual_id := (select manual_id from manual_name where name = new.manual);
+    return new;
+  end $$;
+  create trigger find_manual before insert on publication
+    for each row execute function find_manual()
   """

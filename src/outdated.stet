@@ -14,7 +14,7 @@ pub fn add_routes(edit router: http.Router<Bearer>) {
   router.query("GET /fragments/:name/outdated", list_outdated)
 }
 
-// `publication` and `revision` are numbers, as in their paths.
+// `manual` is its present name. `publication` and `revision` are numbers, as in their paths.
 data Carrier is Json, Row { manual: Text, publication: Int, revision: Int, is_superseded: Bool }
 data Filter is http.Query { include_superseded: Bool = false }
 
@@ -29,13 +29,14 @@ fn list_outdated(
   current = fragments.current_number(edit tx, name)
   with_older_parts = publications_with_older_parts(edit tx, name, current)
   var carriers: sql.Rows<Carrier> = """
-    select p.manual, p.number as publication, r.number as revision, exists (
+    select m.name as manual, p.number as publication, r.number as revision, exists (
       select 1 from {access.publications()} later
-      where later.manual = p.manual and later.number > p.number
+      where later.manual_id = p.manual_id and later.number > p.number
     ) as is_superseded
     from {access.revisions()} r
     join {access.used_revisions()} u on u.revision_id = r.id
     join {access.publications()} p on p.id = u.publication_id
+    join {access.manuals()} m on m.id = p.manual_id
     where r.fragment = {name} and (r.number < {current} or p.id = any({with_older_parts}))
     """
   if not filter.include_superseded { carriers = carriers.where("not is_superseded") }

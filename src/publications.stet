@@ -29,6 +29,7 @@ pub fn add_routes(edit router: http.Router<Bearer>) {
   })
 }
 
+// `manual` is the name that it was published under, which the manual may no longer go by.
 data Summary is Json, Row {
   id: Id<Publications>,
   manual: Text,
@@ -38,6 +39,13 @@ data Summary is Json, Row {
 }
 
 const summary_columns: Sql = "id, manual, number, published_by, published_at"
+
+// All the publications of the manual that has this name, or once had it. A publication reads the
+// same forever, so a link to one has to outlast a rename.
+fn publications_of(name: Name) -> sql.Rows<Publications> {
+  access.publications()
+    .where("manual_id = (select n.manual_id from {access.manual_names()} n where n.name = {name})")
+}
 
 // ## Publishing
 
@@ -66,11 +74,8 @@ fn save(admin: Admin, edit tx: Tx, manual: Name, checked: Release) -> Summary {
     code: "too_large",
   )
 
-  number = 1 + row.required(
-    tx.one<Int>(
-      "select coalesce(max(number), 0) from {access.publications()} where manual = {manual}"
-    )
-  )
+  number =
+    1 + row.required(tx.one<Int>("select coalesce(max(number), 0) from {publications_of(manual)}"))
   draft = checked.draft
   saved = row.required(tx.execute_one<Summary>("""
     insert into {access.edit_publications(admin, checked)}
@@ -96,8 +101,8 @@ fn list_publications(
   name: Name,
   paging: owned.Wanted<100>,
 ) -> Page<Summary> {
-  _ = manuals.find(edit tx, name)
-  tx.page<Summary>(access.publications().where("manual = {name}"), "number", paging.page())
+  _ = error.found(manuals.owner_of(edit tx, name))
+  tx.page<Summary>(publications_of(name), "number", paging.page())
 }
 
 // `approved_by` is the reviewer whose approval the publication relied on.
@@ -114,8 +119,7 @@ data Stored is Row { summary: Summary, text: Text }
 
 fn show_publication(_: SignedIn<Bearer>, edit tx: Tx, name: Name, number: Int) -> Publication {
   stored = error.found(tx.one<Stored>("""
-    select {summary_columns}, text from {access.publications()}
-    where manual = {name} and number = {number}
+    select {summary_columns}, text from {publications_of(name)} where number = {number}
     """))
   revisions = tx.all<Used>("""
     select r.fragment, r.number, r.is_warning, r.author_id, u.approved_by
@@ -128,10 +132,6 @@ fn show_publication(_: SignedIn<Bearer>, edit tx: Tx, name: Name, number: Int) -
 fn show_text(_: SignedIn<Bearer>, name: Name, number: Int) -> http.Response {
   http.text(
     200,
-    error.found(
-      db.one<Text>(
-        "select text from {access.publications()} where manual = {name} and number = {number}"
-      )
-    ),
+    error.found(db.one<Text>("select text from {publications_of(name)} where number = {number}")),
   )
 }

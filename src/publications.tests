@@ -79,6 +79,32 @@ test "the database refuses to change a publication" {
   })
 }
 
+fn repeat_first_publication(manual: Str, number: Int) -> sql.Statement {
+  """
+    with added as (
+      insert into publication (manual, number, published_by, revision_count, text)
+      select {manual}, {number}, 1, revision_count, text from publication where id = 1 returning id
+    )
+    insert into used_revision
+    select added.id, revision_id, approved_by from added, used_revision where publication_id = 1
+    """
+}
+
+test "the database refuses a gap or a repeat in a manual's numbers, across its names" {
+  with_server(() => {
+    _ = set_up_kettle()
+    expect publish_kettle().status() == 201
+    expect team.refusal_of("update manual set name = 'urn'") is none
+    expect breaks_rule("publication_number_is_unique", repeat_first_publication("urn", 1))
+    for number in [0, 3] {
+      expect breaks_rule("publication_follows_another", repeat_first_publication("urn", number))
+    }
+
+    expect team.refusal_of(repeat_first_publication("urn", 2)) is none
+    expect admin().post("/manuals/urn/publications", "").int_at("number") == 3
+  })
+}
+
 // One statement that publishes the kettle with these revisions, as a new route might. It credits
 // each to its first approver. The revisions of body, steps and hot have the ids 1, 2 and 3.
 fn publish_directly(revision_ids: List<Int>, days_ago: Int = 0) -> sql.Statement {
@@ -86,7 +112,7 @@ fn publish_directly(revision_ids: List<Int>, days_ago: Int = 0) -> sql.Statement
     with added as (
       insert into publication (manual, number, published_by, published_at, revision_count, text)
       select 'kettle', count(*) + 1, 1, now() - {day * days_ago}, {revision_ids.size}, 'Text.'
-      from publication returning id
+      from publication where manual = 'kettle' returning id
     )
     insert into used_revision
     select added.id, revision_id, min(reviewer_id) from added, approval
