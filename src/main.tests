@@ -42,6 +42,10 @@ fn set_up_team(name: Str) -> Customer {
   body = `{"text":"Spare.","is_warning":false}`
   expect writer.client.post("/fragments/{name}-spare/revisions", body).status() == 201
 
+  // For the same reason, it's shown another manual to rename.
+  add_manual(writer, "{name}-old", name)
+  expect team.rename(writer.client, "{name}-old", "{name}-new").status() == 200
+
   write_fragment(writer, "{name}-draft", "Draft, says {name}.")
   queued = reader.client.get("/review-queue?limit=1").text_at("next")
   expect reader.client.get("/review-queue?limit=1&after={queued}").status() == 200
@@ -58,6 +62,7 @@ fn set_up_team(name: Str) -> Customer {
       ([reviewer.client, reader.client], "select * from revision"),
       ([reviewer.client, reader.client], "select * from fragment"),
       ([reviewer.client, reader.client], "select * from manual"),
+      ([reviewer.client, reader.client], "select * from manual_name"),
       ([writer.client, reader.client], "select * from approval"),
       ([writer.client, reviewer.client, reader.client], "select * from publication"),
       ([writer.client, reviewer.client, reader.client], "select account::text from account"),

@@ -18,6 +18,7 @@ pub fn add_routes(edit router: http.Router<Bearer>) {
   router.read("GET /manuals", list_manuals)
   router.query("GET /manuals/:name", show_manual)
   router.change("POST /manuals", add_manual)
+  router.change("PUT /manuals/:name/name", rename_manual)
   router.with(drafts.route_options, group => {
     group.query("GET /manuals/:name/problems", show_problems)
   })
@@ -25,7 +26,7 @@ pub fn add_routes(edit router: http.Router<Bearer>) {
 
 pub data Manual is Json, Row { id: Id<Manuals>, name: Name, root: Name }
 
-// Fails with 404 if there's none.
+// Fails with 404 unless that's a manual's present name.
 pub fn find(edit tx: Tx, name: Name) -> Manual {
   error.found(tx.one<Manual>("select id, name, root from {access.manuals()} where name = {name}"))
 }
@@ -62,4 +63,16 @@ fn add_manual(writer: Writer, edit tx: Tx, new: NewManual) -> Created<Manual> {
     returning id, name, root
     """)
   Created(row.required(added))
+}
+
+data NewName is Json { name: Name }
+
+fn rename_manual(writer: Writer, edit tx: Tx, name: Name, new: NewName) -> Manual {
+  manual = find(edit tx, name)
+  if new.name == name { return manual }
+  if owner_of(edit tx, new.name) is some(owner) and owner != manual.id { fail name_taken() }
+  row.required(tx.execute_one<Manual>("""
+    update {access.edit_manuals(writer)} set name = {new.name} where id = {manual.id}
+    returning id, name, root
+    """))
 }

@@ -92,6 +92,7 @@ const writes: List<(Text, Text, Text)> = [
   ("POST", "/fragments/:name/revisions/:number/rejection", `{"reason":"Wrong."}`),
   ("POST", "/fragments/:name/revisions/:number/withdrawal", `{      }`),
   ("POST", "/manuals", `{"name":"iron","root":"hot"}`),
+  ("PUT", "/manuals/:name/name", `{"name":"iron"}`),
   ("POST", "/manuals/:name/publications", `{      }`),
 ]
 

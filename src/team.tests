@@ -108,6 +108,10 @@ pub fn add_manual(writer: Person, name: Str, root: Str) {
   expect writer.client.post("/manuals", body).status() == 201
 }
 
+pub fn rename(client: TestClient, name: Str, new_name: Str) -> Reply {
+  client.put("/manuals/{name}/name", json.object().put("name", new_name).finish())
+}
+
 // Sends a statement that goes round the routes. Returns the database's reason, if it's refused.
 pub fn refusal_of(statement: sql.Statement) -> Text? {
   with db.Pool = db.new_pool(), db.Db = test_db.of_scene() {

@@ -208,3 +208,24 @@ test "an earlier database opens with nothing turned down, and its revisions can 
     expect team.queue_of(rex) == ["volts/2 renewal!"]
   })
 }
+
+test "an earlier database's manual can be renamed, and keeps its name and its publications" {
+  steps = database.Migrations.steps[..earlier_migrations]
+  test_db.run(main.main, steps, inserts: [earlier_rows], () => {
+    (ann, first) = (add_person("ann", [:writer]), admin().get("/manuals/drill/publications/1"))
+    expect first.text_at("manual") == "drill"
+    expect team.rename(ann.client, "drill", "driver").int_at("id") == 1
+    for name in ["drill", "driver"] {
+      expect admin().get("/manuals/{name}/publications/1").body == first.body
+    }
+
+    again = ann.client.post("/manuals", `{"name":"drill","root":"shock"}`)
+    expect team.error_of(again) == "409 name_taken"
+    revise(ann, "volts", "50")
+    expect search("shock") == ["driver/1:1 false"]
+    approve(add_reviewer("rex"), "volts", 3)
+    expect publish("driver").int_at("number") == 2
+    expect search("shock").is_empty()
+    expect team.breaks_rule("publication_is_final", "update publication set manual = 'driver'")
+  })
+}
