@@ -181,6 +181,7 @@ pub Migrations is db.Schema {
           select 1 from publication p where p.manual_id = new.manual_id and p.number = new.number - 1)
         """,
     ),
+    db.step("publish_under_present_name", publish_under_present_name),
   ]
 }
 
@@ -462,4 +463,21 @@ const tie_publications_to_manuals: Sql = """
   end $$;
   create trigger find_manual before insert on publication
     for each row execute function find_manual()
+  """
+
+// A publication also relies on its manual's name, so it locks that as it commits. Triggers run in
+// the order of their names, so this follows check_publication's locks on the approvers' accounts.
+// One of them may be renaming the manual, and locks their account first too.
+const publish_under_present_name: Sql = """
+  create function check_publication_name() returns trigger language plpgsql as $$
+  begin
+    perform from manual where id = new.manual_id and name = new.manual for share;
+    if not found then
+      raise check_violation using constraint = 'publication_has_present_name';
+    end if;
+
+    return null;
+  end $$;
+  create constraint trigger check_publication_name after insert on publication
+    deferrable initially deferred for each row execute function check_publication_name()
   """

@@ -90,7 +90,7 @@ fn repeat_first_publication(manual: Str, number: Int) -> sql.Statement {
     """
 }
 
-test "the database refuses a gap or a repeat in a manual's numbers, across its names" {
+test "the database refuses a renamed manual's former name, and a gap or a repeat in its numbers" {
   with_server(() => {
     _ = set_up_kettle()
     expect publish_kettle().status() == 201
@@ -100,6 +100,7 @@ test "the database refuses a gap or a repeat in a manual's numbers, across its n
       expect breaks_rule("publication_follows_another", repeat_first_publication("urn", number))
     }
 
+    expect breaks_rule("publication_has_present_name", repeat_first_publication("kettle", 2))
     expect team.refusal_of(repeat_first_publication("urn", 2)) is none
     expect admin().post("/manuals/urn/publications", "").int_at("number") == 3
   })

@@ -7,7 +7,7 @@ import server/scenarios { Call, Reply, served_routes, wait }
 import server/test_db
 import ./team {
   Person, Verdict, add_manual, add_person, add_reviewer, admin, approve, authorize, error_of, give,
-  revise, test_keys, with_server, write_fragment,
+  rename, revise, test_keys, with_server, write_fragment,
 }
 
 with scenarios
@@ -269,5 +269,90 @@ test "no publication appears after a change that would have had it refused" {
     } else {
       expect reply.text_at("code") == "unpublishable"
     }
+  })
+}
+
+// ## Renaming
+
+// Sends the quick request while the slow one is held up, and returns their replies in that order.
+fn overlap(quick: Call, slow: Call, pause: Pause) -> (Reply, Reply) {
+  (_, slow_reply, quick_reply) = tasks.all(
+    () => hold_up_next_write(pause, 2s),
+    () => {
+      wait(100ms)
+      slow.send()
+    },
+    () => {
+      wait(1s)
+      quick.send()
+    },
+  )
+
+  (quick_reply, slow_reply)
+}
+
+// Asks for the name "boiler", for that manual or else for a new one.
+fn ask_for_boiler(writer: Person, manual: Str?) -> Call {
+  name = manual
+    else return writer.client.new_request("POST", "/manuals", `{"name":"boiler","root":"hot"}`)
+  writer.client.new_request("PUT", "/manuals/{name}/name", `{"name":"boiler"}`)
+}
+
+test "of two requests for one name, or to rename one manual, just one succeeds" {
+  set_time_limit(5m)
+  manuals: List<Str?> = ["kettle", "pot", none]
+  (quick, slow) = (each(manuals), each(manuals))
+  pause: Pause = each(:before_it_saves, :before_it_commits)
+  with_server(() => {
+    (ann, bo) = (add_person("ann", [:writer]), add_person("bo", [:writer]))
+    write_fragment(ann, "hot", "Hot!")
+    for name in ["kettle", "pot"] { add_manual(ann, name, "hot") }
+
+    (first, second) = overlap(ask_for_boiler(ann, quick), ask_for_boiler(bo, slow), pause)
+    (winner, loser) = if pause == :before_it_saves { (first, second) } else { (second, first) }
+    expect admin().get("/manuals/boiler").body == winner.body
+    if quick == slow and quick is not none {
+      expect loser.status() == 404
+    } else {
+      expect error_of(loser) == "409 name_taken"
+    }
+  })
+}
+
+// Publishes the kettle once. Returns a writer who approved its warning, so that publishing and
+// their renaming both lock their account and the manual.
+fn set_up_renamer() -> Person {
+  rex = add_reviewer("rex")
+  team.set_roles(rex, [:writer, :reviewer])
+  write_fragment(add_person("ann", [:writer]), "hot", "Hot!", is_warning: true)
+  approve(rex, "hot", 1)
+  add_manual(rex, "kettle", "hot")
+  expect admin().post("/manuals/kettle/publications", "").int_at("number") == 1
+  rex
+}
+
+test "a publication that's held up while its manual is renamed comes first, or isn't made" {
+  pause = each(Pause.all)
+  with_server(() => {
+    rex = set_up_renamer()
+    publishing = admin().new_request("POST", "/manuals/kettle/publications", `{      }`)
+    reply = race(publishing, pause, () => {
+      expect rename(rex.client, "kettle", "boiler").status() == 200
+    })
+
+    next_number = admin().post("/manuals/boiler/publications", "").int_at("number")
+    expect (reply.status(), next_number)
+      == if pause == :before_it_commits { (201, 3) } else { (404, 2) }
+  })
+}
+
+test "a rename that's held up while its manual is published leaves no gap or repeat" {
+  pause: Pause = each(:before_it_saves, :before_it_commits)
+  with_server(() => {
+    renaming = ask_for_boiler(set_up_renamer(), "kettle")
+    publishing = admin().new_request("POST", "/manuals/kettle/publications", "")
+    (published, renamed) = overlap(publishing, renaming, pause)
+    expect renamed.status() == 200 and published.status() == 404
+    expect admin().post("/manuals/boiler/publications", "").int_at("number") == 2
   })
 }
