@@ -20,6 +20,9 @@ table Manual | root: Fragment {
   toaster    | :b
 }
 
+// What a manual may be renamed to. The first three are the names that they begin with.
+type Title = iron | kettle | toaster | boiler | urn
+
 type Inclusions = List<Fragment> where it.size <= 3
 
 // A change that's reviewed is then offered to the next member for approval.
@@ -47,6 +50,7 @@ type Action =
   | authorize(Member, Periods)
   | toggle_role(Member, Role)
   | publish_as(Member, Manual)
+  | rename(Member, Manual, Title)
   | next_day
 
 // After the action, the first administrator tries to publish the manual.
@@ -81,16 +85,18 @@ data Problems is Json {
   unauthorized_warnings: List<Text>,
 }
 
-// `below` has what each fragment led to at the time.
-data Published { text: Text, used: List<Used>, below: List<Set<Fragment>> }
+// `name` is what the manual was called at the time, and `below` has what each fragment led to.
+data Published { name: Text, text: Text, used: List<Used>, below: List<Set<Fragment>> }
 data Account { person: Person, roles: List<Role>, days: List<(Int, Int)> }
 
-// The first three lists have an entry for every case of their type. Days count from the first of
+// The first four lists have an entry for every case of their type. Days count from the first of
 // March.
 type Model {
   accounts: List<Account>,
   revisions: List<List<Revision>> = Fragment.all.map(_ => List<Revision>()),
   published: List<List<Published>> = Manual.all.map(_ => List<Published>()),
+  // Earliest first.
+  titles: List<List<Text>> = Manual.all.map(manual => List.filled(1, "{manual}")),
   saved: List<(Fragment, Int)> = [],  // Each revision's fragment and number, earliest first.
   today: Int = 0,
 }
@@ -98,6 +104,12 @@ type Model {
 fn Model.current(self, fragment: Fragment) -> read Revision? {
   @revisions[Int(fragment)].last_where(revision => revision.turned_down_by is none)
 }
+
+fn Model.name(self, manual: Manual) -> Text {
+  @titles[Int(manual)].last() else panic("a manual begins with a name")
+}
+
+fn Model.by_name(self) -> List<Manual> { Manual.all.sorted_by(manual => @name(manual)) }
 
 fn Model.id(self, member: Member) -> Int { @accounts[Int(member)].person.id }
 fn Model.holds(self, member: Member, role: Role) -> Bool { @accounts[Int(member)].roles.has(role) }
@@ -182,7 +194,7 @@ fn Model.has_older(self, published: Published, fragment: Fragment) -> Bool {
 
 fn Model.carriers(self, fragment: Fragment) -> List<Carrier> {
   var found = List<Carrier>()
-  for manual in Manual.all {
+  for manual in @by_name() {
     editions = @published[Int(manual)]
     for at, published in editions {
       used = published.used.first_where(used => used.fragment == fragment.name) else continue
@@ -192,7 +204,7 @@ fn Model.carriers(self, fragment: Fragment) -> List<Carrier> {
       }
 
       found.push(Carrier {
-        manual: manual.name,
+        manual: @name(manual),
         publication: at + 1,
         revision: used.number,
         is_superseded: at + 1 < editions.size,
@@ -343,6 +355,19 @@ fn Model.toggle_role(edit self, member: Member, role: Role) {
   team.set_roles(account.person, account.roles)
 }
 
+fn Model.rename(edit self, member: Member, manual: Manual, title: Title) {
+  reply = team.rename(@accounts[Int(member)].person.client, @name(manual), title.name)
+  if not @holds(member, :writer) {
+    expect reply.text_at("code") == "wrong_role"
+  } else if Manual.all.any(other => other != manual and @titles[Int(other)].has(title.name)) {
+    expect team.error_of(reply) == "409 name_taken"
+  } else {
+    expect reply.text_at("name") == title.name and reply.text_at("root") == manual.root.name
+    @titles[Int(manual)].push(title.name)
+    for searched in Fragment.all { @compare_outdated(searched) }
+  }
+}
+
 // The order of the missing fragments isn't specified.
 fn read_problems(text: Str) -> Problems {
   var problems = json.decode_strict<Problems>(text)
@@ -352,7 +377,7 @@ fn read_problems(text: Str) -> Problems {
 
 // Without a member, it's the first administrator who asks.
 fn Model.publish(edit self, manual: Manual, member: Member? = none) {
-  path = "/manuals/{manual}/publications"
+  path = "/manuals/{@name(manual)}/publications"
   reply = if member is some(caller) { @post(caller, path) } else { admin().post(path, "") }
   problems = @problems(manual)
   if member is some(caller) and not @holds(caller, :admin) {
@@ -363,7 +388,8 @@ fn Model.publish(edit self, manual: Manual, member: Member? = none) {
   } else {
     used = @needed_by(manual).map(fragment => @used(manual, fragment))
     below = Fragment.all.map(fragment => @below(fragment))
-    @published[Int(manual)].push(Published { text: @text(manual.root), used, below })
+    published = Published { name: @name(manual), text: @text(manual.root), used, below }
+    @published[Int(manual)].push(published)
     expect reply.int_at("number") == @published[Int(manual)].size
     expect reply.int_at("published_by") == if member is some(caller) { @id(caller) } else { 1 }
   }
@@ -386,6 +412,7 @@ fn Model.act(edit self, action: Action) {
     :authorize(member, periods) => @authorize(member, periods)
     :toggle_role(member, role) => @toggle_role(member, role)
     :publish_as(member, manual) => @publish(manual, member)
+    :rename(member, manual, title) => @rename(member, manual, title)
     :next_day => {
       move_clock(day)
       @today += 1
@@ -410,7 +437,7 @@ fn Model.compare_queue(self, member: Member, manual: Manual) {
   expect team.queue_of(person, "for_me=true") == @queue(only_for: member)
 
   // Whatever the model says, no manual waits for a review that nobody is asked for.
-  problems = read_problems(admin().get("/manuals/{manual}/problems").body)
+  problems = read_problems(admin().get("/manuals/{@name(manual)}/problems").body)
   for name in problems.unapproved + problems.unauthorized_warnings {
     expect queue.any(item => item.starts_with("{name}/"))
   }
@@ -425,14 +452,20 @@ fn Model.compare_approvals(self, fragment: Fragment) {
 }
 
 fn Model.compare_manual(self, manual: Manual) {
-  expect read_problems(admin().get("/manuals/{manual}/problems").body) == @problems(manual)
+  expect read_problems(admin().get("/manuals/{@name(manual)}/problems").body) == @problems(manual)
+  for name in Set.of(@titles[Int(manual)]) {
+    expect admin().get("/manuals/{name}").status() == if name == @name(manual) { 200 } else { 404 }
+    @compare_publications(manual, name)
+  }
+}
 
-  path = "/manuals/{manual}/publications"
+fn Model.compare_publications(self, manual: Manual, name: Str) {
+  path = "/manuals/{name}/publications"
   expect admin().get(path).int_at("items.size") == @published[Int(manual)].size
   for at, published in @published[Int(manual)] {
     expect admin().get("{path}/{at + 1}/text").body == published.text
     shown = admin().get("{path}/{at + 1}")
-    expect shown.text_at("text") == published.text
+    expect shown.text_at("text") == published.text and shown.text_at("manual") == published.name
     expect shown.json_at("revisions") == json.encode(published.used)
   }
 }
@@ -620,5 +653,19 @@ test "drafts are turned down in any order, and their marks go with them" {
       (:withdraw(:ann, fragment, 0), :toaster),
       (reviewed(:ann, fragment, [], mark: false), :toaster),
     ])
+  })
+}
+
+test "a manual is renamed and goes back, while it's outdated and while it isn't" {
+  (renamed, other) = each((Manual.iron, Manual.kettle), (Manual.toaster, Manual.iron))
+  with_server(() => {
+    expect compare([
+      (reviewed(:bo, :d, []), other),
+      (:rename(:ann, renamed, :urn), renamed),
+      (:rename(:bo, renamed, :boiler), other),
+      (:rename(:cy, other, :urn), renamed),  // Refused, since that name is kept.
+      (reviewed(:bo, :d, []), other),
+      (:rename(:cy, renamed, :urn), renamed),
+    ])[Int(renamed)] == 4
   })
 }
