@@ -10,15 +10,20 @@ ADMIN = "the-admin-token-for-this-script"
 MAX_FRAGMENTS, MAX_REVISION_BYTES, MAX_MANUAL_BYTES = 10_000, 200_000, 8_000_000
 
 
-def call(token, method, path, body=None, status=200):
+def send(token, method, path, body=None):
     connection = http.client.HTTPConnection("127.0.0.1", int(os.environ["PORT"]), timeout=60)
     headers = {"authorization": f"Bearer {token}", "content-type": "application/json"}
     connection.request(method, path, None if body is None else json.dumps(body), headers)
     response = connection.getresponse()
     reply = response.read()
     connection.close()
-    assert response.status == status, (method, path, response.status, reply[:300])
-    return json.loads(reply) if reply else None
+    return response.status, json.loads(reply) if reply else None
+
+
+def call(token, method, path, body=None, status=200):
+    answered, reply = send(token, method, path, body)
+    assert answered == status, (method, path, answered, str(reply)[:300])
+    return reply
 
 
 def promptly(action, *arguments):
@@ -47,8 +52,8 @@ class Team:
         dates = {"periods": [{"first_day": "0001-01-01", "last_day": last_day}]}
         call(ADMIN, "PUT", f"/accounts/{self.reviewer_id}/authorization", dates, 204)
 
-    def add_person(self, role):
-        account = call(ADMIN, "POST", "/accounts", {"name": role, "roles": [role]}, 201)["id"]
+    def add_person(self, role, name=None):
+        account = call(ADMIN, "POST", "/accounts", {"name": name or role, "roles": [role]}, 201)["id"]
         return call(ADMIN, "POST", f"/accounts/{account}/token", None, 201)["token"], account
 
     def approve(self, name, number):

@@ -35,6 +35,11 @@ def deepest(team):
     team.revise(last, include("one-too-many"))
     assert refusal(root)["code"] == "too_large"
 
+    renamed = "z" * 64
+    call(team.writer, "PUT", f"/manuals/{root}/name", {"name": renamed})
+    assert call(ADMIN, "GET", f"/manuals/{renamed}/publications/1") == published
+    assert call(ADMIN, "GET", f"/fragments/{last}/outdated")["items"] == [outdated[0] | {"manual": renamed}]
+
 
 def longest(team):
     """The longest revision and the longest text, in a character that JSON needs six bytes for."""
