@@ -77,10 +77,15 @@ fn save(admin: Admin, edit tx: Tx, manual: Name, checked: Release) -> Summary {
   number =
     1 + row.required(tx.one<Int>("select coalesce(max(number), 0) from {publications_of(manual)}"))
   draft = checked.draft
+
+  // If another publication has taken the number since, `on conflict` has this serializable
+  // transaction run again, where a plain insert could fail as a duplicate. It names no key, since
+  // the number is in two.
   saved = row.required(tx.execute_one<Summary>("""
     insert into {access.edit_publications(admin, checked)}
       (manual, number, published_by, revision_count, text)
-    values ({manual}, {number}, {admin.id}, {draft.parts.size}, {text}) returning {summary_columns}
+    values ({manual}, {number}, {admin.id}, {draft.parts.size}, {text})
+    on conflict do nothing returning {summary_columns}
     """))
 
   used = draft.parts.map((name, part) => UsedRow {

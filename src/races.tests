@@ -13,8 +13,9 @@ import ./team {
 with scenarios
 with Keys, keys.KeyChecks = test_keys()
 
-// A request waits for its own body, or after the handler's checks, or after the database's.
-type Pause = before_it_begins | before_it_saves | before_it_commits
+// A request waits for its own body, after the handler's checks, after its first write, or after the
+// database's checks.
+type Pause = before_it_begins | before_it_saves | while_it_saves | before_it_commits
 
 // The next transaction that writes to any table waits at that point. Later ones don't.
 fn hold_up_next_write(pause: Pause, time: Duration) {
@@ -22,6 +23,7 @@ fn hold_up_next_write(pause: Pause, time: Duration) {
     _ = db.execute("""
       do $$ declare name text; begin
         create sequence before_it_saves;
+        create sequence while_it_saves;
         create sequence before_it_commits;
         create function hold_up() returns trigger language plpgsql as 'begin
           if nextval(tg_argv[0]) = 1 then perform pg_advisory_xact_lock(hashtext(tg_argv[0])); end if;
@@ -32,6 +34,8 @@ fn hold_up_next_write(pause: Pause, time: Duration) {
           execute format('
             create trigger hold_up_save before insert or update or delete on %1$I
               execute function hold_up(before_it_saves);
+            create trigger hold_up_midway after insert or update or delete on %1$I
+              execute function hold_up(while_it_saves);
             create constraint trigger hold_up_commit after insert or update or delete on %1$I
               initially deferred for each row execute function hold_up(before_it_commits)', name);
         end loop;
@@ -141,7 +145,8 @@ test "nothing is saved for a caller after they've lost the access that it needs"
     path = pattern.replace(":id", "{rex.id}").replace(":name", "hot").replace(":number", number)
     reply = race(eve.client.new_request(method, path, body), pause, () => inflict(loss, eve))
     expect match (pause, loss) {
-      (:before_it_saves | :before_it_commits, _) => reply.status() is 200 | 201 | 204
+      (:before_it_saves | :while_it_saves | :before_it_commits, _) =>
+        reply.status() is 200 | 201 | 204
       (_, :token_revoked | :token_replaced) => reply.status() == 401
       _ => reply.status() == 403
     }
@@ -167,7 +172,7 @@ test "of two administrators who revoke each other's tokens at once, one keeps th
 test "a verdict that's held up while the opposite one is given doesn't stand beside it" {
   turning_down: Verdict = each(:rejection, :withdrawal)
   (slow, quick) = each((Verdict.approvals, turning_down), (turning_down, Verdict.approvals))
-  pause: Pause = each(:before_it_saves, :before_it_commits)
+  pause: Pause = each(:before_it_saves, :while_it_saves, :before_it_commits)
   with_server(() => {
     // By verdict.
     people = [add_reviewer("rex"), add_reviewer("sue"), add_person("ann", [:writer])]
@@ -302,7 +307,7 @@ test "of two requests for one name, or to rename one manual, just one succeeds" 
   set_time_limit(5m)
   manuals: List<Str?> = ["kettle", "pot", none]
   (quick, slow) = (each(manuals), each(manuals))
-  pause: Pause = each(:before_it_saves, :before_it_commits)
+  pause: Pause = each(:before_it_saves, :while_it_saves, :before_it_commits)
   with_server(() => {
     (ann, bo) = (add_person("ann", [:writer]), add_person("bo", [:writer]))
     write_fragment(ann, "hot", "Hot!")
@@ -347,12 +352,46 @@ test "a publication that's held up while its manual is renamed comes first, or i
 }
 
 test "a rename that's held up while its manual is published leaves no gap or repeat" {
-  pause: Pause = each(:before_it_saves, :before_it_commits)
+  pause: Pause = each(:before_it_saves, :while_it_saves, :before_it_commits)
   with_server(() => {
     renaming = ask_for_boiler(set_up_renamer(), "kettle")
     publishing = admin().new_request("POST", "/manuals/kettle/publications", "")
     (published, renamed) = overlap(publishing, renaming, pause)
     expect renamed.status() == 200 and published.status() == 404
     expect admin().post("/manuals/boiler/publications", "").int_at("number") == 2
+  })
+}
+
+test "a publication that's held up doesn't take the number of one under the manual's new name" {
+  pause = each(Pause.all)
+  with_server(() => {
+    (rex, boss) = (set_up_renamer(), add_person("boss", [:admin]))
+    publishing = admin().new_request("POST", "/manuals/kettle/publications", `{      }`)
+    comes_first = pause == :before_it_commits
+    reply = race(publishing, pause, () => {
+      expect rename(rex.client, "kettle", "boiler").status() == 200
+      expect boss.client.post("/manuals/boiler/publications", "").int_at("number")
+        == if comes_first { 3 } else { 2 }
+    })
+
+    expect reply.status() == if comes_first { 201 } else { 404 }
+  })
+}
+
+// Two administrators, since one account's writes take turns.
+test "a publication that's held up while another is made doesn't take its number" {
+  pause: Pause = each(:before_it_saves, :while_it_saves, :before_it_commits)
+  with_server(() => {
+    _ = set_up_renamer()
+    path = "/manuals/kettle/publications"
+    (quick, slow) = overlap(
+      add_person("boss", [:admin]).client.new_request("POST", path, ""),
+      admin().new_request("POST", path, ""),
+      pause,
+    )
+
+    expect (quick.status(), slow.status()) == (201, 201)
+    expect (quick.int_at("number"), slow.int_at("number"))
+      == if pause == :before_it_saves { (2, 3) } else { (3, 2) }
   })
 }
