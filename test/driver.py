@@ -100,3 +100,7 @@ def run(*scenes):
     finally:
         server.terminate()
         server.wait()
+
+    # A deadlock's loser is run again, so the replies may not show it.
+    with open("server.log") as log:
+        assert "40P01" not in log.read(), "the database reported a deadlock"

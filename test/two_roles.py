@@ -1,0 +1,82 @@
+#!/usr/bin/env python3
+"""Has administrators who also approve warnings publish at once, on the built program."""
+import time
+from concurrent.futures import ThreadPoolExecutor
+
+from driver import ADMIN, call, include, promptly, run, send
+
+DATES = {"periods": [{"first_day": "0001-01-01", "last_day": "9999-12-31"}]}
+
+
+def add_approving_admin(team, name):
+    token, account = team.add_person("admin", name)
+    call(ADMIN, "PUT", f"/accounts/{account}/roles", {"roles": ["reviewer", "admin"]})
+    call(ADMIN, "PUT", f"/accounts/{account}/authorization", DATES, 204)
+    return token
+
+
+def add_approved(team, approver, name, text, is_warning):
+    call(team.writer, "POST", "/fragments", {"name": name, "is_warning": is_warning, "text": text}, 201)
+    call(approver, "POST", f"/fragments/{name}/revisions/1/approvals", None, 201)
+
+
+def publish_together(team, admins):
+    """Each has approved one of the warnings, which all of the manuals include."""
+    warnings = [f"hot-{at}" for at in range(len(admins))]
+    for admin, name in zip(admins, warnings):
+        add_approved(team, admin, name, "Hot", is_warning=True)
+    add_approved(team, admins[0], "root", "".join(map(include, warnings)), is_warning=False)
+    manuals = [f"m{at + 1}" for at in range(10 * len(admins))]
+    for name in manuals:
+        call(team.writer, "POST", "/manuals", {"name": name, "root": "root"}, 201)
+
+    def publish_own(at):
+        for name in manuals[10 * at:10 * at + 10]:
+            assert call(admins[at], "POST", f"/manuals/{name}/publications", None, 201)["number"] == 1
+
+    with ThreadPoolExecutor(len(admins)) as pool:
+        promptly(lambda: list(pool.map(publish_own, range(len(admins)))))
+
+
+def published_numbers():
+    numbers, after = [], ""
+    while after is not None:
+        page = call(ADMIN, "GET", f"/manuals/m1/publications?after={after}")
+        numbers += [item["number"] for item in page["items"]]
+        after = page.get("next")
+    return numbers
+
+
+def stop_busy_publisher(token, refusal, *removal):
+    """The token publishes m1 on four connections, until the removal has it refused."""
+    deadline = time.monotonic() + 30
+
+    def keep_publishing():
+        status = 201
+        while status == 201 and time.monotonic() < deadline:
+            status, _ = send(token, "POST", "/manuals/m1/publications")
+        return status
+
+    earlier = len(published_numbers())
+    with ThreadPoolExecutor(4) as pool:
+        endings = [pool.submit(keep_publishing) for _ in range(4)]
+        while len(published_numbers()) < earlier + 8:
+            assert not any(ending.done() for ending in endings)
+        promptly(call, *removal)
+        when_answered = published_numbers()
+        assert [ending.result() for ending in endings] == [refusal] * 4
+
+    assert published_numbers() == when_answered == list(range(1, len(when_answered) + 1))
+
+
+def two_roles(team):
+    admins = [add_approving_admin(team, f"both-{at}") for at in range(8)]
+    publish_together(team, admins)
+
+    token, ninth = team.add_person("admin")
+    stop_busy_publisher(token, 401, admins[0], "DELETE", f"/accounts/{ninth}/token", None, 204)
+    token = call(ADMIN, "POST", f"/accounts/{ninth}/token", None, 201)["token"]
+    stop_busy_publisher(token, 403, admins[0], "PUT", f"/accounts/{ninth}/roles", {"roles": []})
+
+
+run(two_roles)
