@@ -3,7 +3,7 @@
 import keys
 import tasks
 import server/db
-import server/scenarios { Call, Reply, served_routes, wait }
+import server/scenarios { Call, Reply, checkpoint, served_routes, wait }
 import server/test_db
 import ./team {
   Person, Verdict, add_manual, add_person, add_reviewer, admin, approve, authorize, error_of, give,
@@ -393,5 +393,55 @@ test "a publication that's held up while another is made doesn't take its number
     expect (quick.status(), slow.status()) == (201, 201)
     expect (quick.int_at("number"), slow.int_at("number"))
       == if pause == :before_it_saves { (2, 3) } else { (3, 2) }
+  })
+}
+
+// ## Deadlocks
+
+// Two people who hold every role. Each alone has approved one part of the manual "hot", which is a
+// warning, and each has a draft that's named after them.
+fn set_up_colleagues() -> List<Person> {
+  (ann, names) = (add_person("ann", [:writer]), ["eve", "ada"])
+  colleagues = List.filled_by(2, at => add_person(names[at], [:writer, :reviewer, :admin]))
+  write_fragment(ann, "hot", `Hot! {{degrees}}`, is_warning: true)
+  write_fragment(ann, "degrees", "90")
+  for at, person in colleagues {
+    authorize(person, "2027-01-01", "2027-12-31")
+    approve(person, ["hot", "degrees"][at], 1)
+    write_fragment(person, "draft-{person.id}", "Draft.")
+  }
+
+  add_manual(ann, "hot", "hot")
+  colleagues
+}
+
+// The write is aimed at the other person, or at the manual, wherever that can succeed.
+fn aim_write(at: Size, caller: Person, other: Person) -> Call {
+  (method, pattern, body) = writes[at]
+  author = if pattern.ends_with("/withdrawal") { caller } else { other }
+  name = if pattern.contains(":number") { "draft-{author.id}" } else { "hot" }
+  path = pattern.replace(":id", "{other.id}").replace(":name", name).replace(":number", "1")
+  caller.client.new_request(method, path, body)
+}
+
+// Only publishing and changing an account lock what belongs to someone else's account.
+test "no write deadlocks with publishing, and no two changes to accounts do" {
+  set_time_limit(5m)
+  (slow, quick) = (each(0..writes.size), each(0..writes.size))
+  patterns = [copy writes[slow].1, copy writes[quick].1]
+  if not patterns.any(pattern => pattern.ends_with("/publications"))
+      and not patterns.all(pattern => pattern.contains(":id")) {
+    return
+  }
+
+  pause: Pause = each(:before_it_saves, :while_it_saves, :before_it_commits)
+  with_server(() => {
+    [eve, ada] = set_up_colleagues() else panic("there are two")
+    since = checkpoint()
+    (quick_reply, slow_reply) =
+      overlap(aim_write(quick, ada, eve), aim_write(slow, eve, ada), pause)
+    expect not since.was_logged("40P01")
+    expect min(quick_reply.status(), slow_reply.status()) is 200 | 201 | 204
+    expect max(quick_reply.status(), slow_reply.status()) < 500
   })
 }

@@ -1,5 +1,6 @@
 #!/usr/bin/env python3
 """Has administrators who also approve warnings publish at once, on the built program."""
+import random
 import time
 from concurrent.futures import ThreadPoolExecutor
 
@@ -8,11 +9,11 @@ from driver import ADMIN, call, include, promptly, run, send
 DATES = {"periods": [{"first_day": "0001-01-01", "last_day": "9999-12-31"}]}
 
 
-def add_approving_admin(team, name):
+def add_approving_admin(team, name, roles=("reviewer", "admin")):
     token, account = team.add_person("admin", name)
-    call(ADMIN, "PUT", f"/accounts/{account}/roles", {"roles": ["reviewer", "admin"]})
+    call(ADMIN, "PUT", f"/accounts/{account}/roles", {"roles": roles})
     call(ADMIN, "PUT", f"/accounts/{account}/authorization", DATES, 204)
-    return token
+    return token, account
 
 
 def add_approved(team, approver, name, text, is_warning):
@@ -70,7 +71,7 @@ def stop_busy_publisher(token, refusal, *removal):
 
 
 def two_roles(team):
-    admins = [add_approving_admin(team, f"both-{at}") for at in range(8)]
+    admins = [add_approving_admin(team, f"both-{at}")[0] for at in range(8)]
     publish_together(team, admins)
 
     token, ninth = team.add_person("admin")
@@ -79,4 +80,45 @@ def two_roles(team):
     stop_busy_publisher(token, 403, admins[0], "PUT", f"/accounts/{ninth}/roles", {"roles": []})
 
 
-run(two_roles)
+def every_role(team):
+    """People who hold every role write at random, to each other's accounts and to what they publish.
+
+    A deadlock may take three requests or more, where src/races.tests only tries pairs.
+    """
+    roles = ["writer", "reviewer", "admin"]
+    people = [add_approving_admin(team, f"all-{at}", roles) for at in range(6)]
+    tokens = {account: token for token, account in people}
+    for account, token in tokens.items():
+        add_approved(team, token, f"part-{account}", "Hot", is_warning=True)
+    add_approved(team, people[0][0], "whole", "".join(include(f"part-{at}") for at in tokens), is_warning=False)
+    for account in tokens:
+        call(team.writer, "POST", "/manuals", {"name": f"of-{account}", "root": "whole"}, 201)
+
+    def act(seed):
+        draw = random.Random(seed)
+        me, other = draw.choice(list(tokens)), draw.choice(list(tokens))
+        method, path, body = draw.choice([("POST", f"/manuals/of-{other}/publications", None)] * 5 + [
+            ("PUT", f"/accounts/{other}/roles", {"roles": roles}),
+            ("PUT", f"/accounts/{other}/authorization", {"periods": DATES["periods"] * 3}),
+            ("POST", f"/accounts/{other}/token", None),
+            ("POST", f"/fragments/part-{other}/revisions", {"text": "Hotter"}),
+            ("PUT", f"/manuals/of-{other}/name", {"name": f"away-{other}"}),
+        ])
+        status, reply = send(tokens[me], method, path, body)
+        assert status < 500, (method, path, status, reply)
+
+        # Publishing has to stay possible.
+        if status == 201 and path.endswith("/token"):
+            tokens[other] = reply["token"]
+        elif status == 201 and path.endswith("/revisions"):
+            send(tokens[me], "POST", f"{path}/{reply['number']}/withdrawal")
+            send(tokens[other], "POST", f"{path}/{reply['number']}/approvals")
+        elif status == 200 and path.endswith("/name"):
+            send(team.writer, "PUT", f"/manuals/away-{other}/name", {"name": f"of-{other}"})
+        return status == 201 and path.endswith("/publications")
+
+    with ThreadPoolExecutor(8) as pool:
+        assert any(list(pool.map(act, range(600))))
+
+
+run(two_roles, every_role)
