@@ -20,6 +20,7 @@
 13. No name ever belongs to two manuals, even if the requests arrive together. A name that a manual has, or once had, is kept for it.
 14. A manual's publications are numbered from 1 with no gap or repeat, even if it's renamed while it's being published.
 15. Renaming never adds a manual to the outdated search, or drops one from it.
+16. Publishing never deadlocks with another request, whatever roles the callers hold.
 
 ## Other rules
 - All that a warning includes, at any depth, is part of that warning. That's decided for each manual: the stricter rule holds for a fragment that it uses both inside and outside a warning, and the ordinary one if it's only outside, whatever other manuals do. No mark changes.
@@ -32,7 +33,7 @@
 - The outdated search on a fragment whose revisions are all turned down is empty, and not a 404.
 - Each page of the review queue shows that moment. A revision that comes back into the queue has its old place, which may be on a page that was already read.
 - A reviewer who loses the role is no longer authorized, whatever their dates. Revoking only their token doesn't end their authorization.
-- One account's writes take turns. Taking away its token or a role waits for those that are ahead in the queue. A read that has begun may still finish.
+- One account's writes take turns. Changing its token, its roles or its dates waits for those that are ahead in the queue. A read that has begun may still finish.
 - Setting a reviewer's dates replaces all of their earlier ones, which aren't kept.
 - The first administrator's roles can't be changed, and it has no token but ADMIN_TOKEN.
 - No account, fragment or manual is deleted, and only a manual can be renamed. It keeps its id, its root and its publications.

@@ -55,27 +55,48 @@ fn find_bearer(take hash: [u8; 32]) -> auth.LookupResult<Bearer> {
 fn account_of(bearer: Bearer) -> Text { "{bearer.account_id}" }
 
 // Returns the caller's account id. Fails with 401 if their token has ended since they signed in,
-// and with 403 if they don't hold the role.
-//
-// The account stays locked until the commit, so taking either away waits for this request. That
-// makes one account's writes take turns. A shared lock wouldn't, but Postgres lets those jump the
-// queue, so a busy caller could keep their own removal waiting.
+// and with 403 if they don't hold the role. Taking either away then waits for this request.
 fn id_if_holding(caller: SignedIn<Bearer>, edit tx: Tx, role: Role) -> Int {
   bearer = caller.id
-  account = Accounts.rows()
-    .where("id = {bearer.account_id} and token_hash is not distinct from {bearer.token_hash}")
-  found = if can_lock(edit tx) {
-    tx.one<List<Role>>("select roles from {account} for no key update")
+  if can_lock(edit tx) {
+    take_turn(edit tx, bearer.account_id)
+    hold_role(bearer, edit tx, role)
   } else {
-    tx.one<List<Role>>("select roles from {account}")
+    require_role(bearer, edit tx, role)
   }
 
+  bearer.account_id
+}
+
+fn own_account(bearer: Bearer) -> sql.Writable<Accounts, sql.Everyone> {
+  Accounts.rows()
+    .where("id = {bearer.account_id} and token_hash is not distinct from {bearer.token_hash}")
+}
+
+fn require_role(bearer: Bearer, edit tx: Tx, role: Role) {
+  require_among(tx.one<List<Role>>("select roles from {own_account(bearer)}"), role)
+}
+
+// If the account was changed while this waited for its turn, the lock has it run again. It's
+// shared, since a publication locks its approvers' accounts while it holds its publisher's.
+fn hold_role(bearer: Bearer, edit tx: Tx, role: Role) {
+  require_among(tx.one<List<Role>>("select roles from {own_account(bearer)} for share"), role)
+}
+
+fn require_among(found: List<Role>?, role: Role) {
   roles = found else fail error.new(401, "sign in to do this")
   if not roles.has(role) {
     fail error.forbidden("this needs the {role} role", code: "wrong_role")
   }
+}
 
-  bearer.account_id
+// An account's writes, and changes to the account, queue here and keep their turn until the commit.
+// Postgres lets a shared lock on a row jump the queue, so without this a busy caller could keep
+// their own removal waiting.
+//
+// So that nothing deadlocks, a request takes all of its turns before any other lock, by rising id.
+fn take_turn(edit tx: Tx, account_id: Int) {
+  _ = tx.one<Int>("select 1 from pg_advisory_xact_lock(hashtextextended('account', {account_id}))")
 }
 
 // Before a large body is read, its sender is admitted once more, in a transaction that only reads.
@@ -110,6 +131,30 @@ pub Admin is verbs.Caller<Bearer> {
   }
 }
 
+// An administrator who is changing the account in the path, which stays locked until the commit.
+pub check AccountAdmin { pub readonly account_id: Int }
+
+pub data AccountPath { id: http.Later<Int> }
+
+pub AccountAdmin is verbs.Caller<Bearer> {
+  checks = ["admin"]
+  fn admit(take by: SignedIn<Bearer>, given: AccountPath, edit tx: Tx) -> AccountAdmin {
+    // Nobody else gets as far as taking another account's turn.
+    require_role(by.id, edit tx, :admin)
+    account_id = given.id.read()
+    if can_lock(edit tx) {
+      take_turn(edit tx, min(by.id.account_id, account_id))
+      take_turn(edit tx, max(by.id.account_id, account_id))
+      hold_role(by.id, edit tx, :admin)
+
+      // A publication locks an approver's account and then their dates, so this does too.
+      _ = tx.one<Int>("select id from {Accounts.rows()} where id = {account_id} for no key update")
+    }
+
+    AccountAdmin { account_id }
+  }
+}
+
 // ## Tables
 
 pub type Accounts {}
@@ -121,13 +166,22 @@ pub Accounts is row_ids.Table {
 }
 
 pub fn accounts() -> sql.Rows<Accounts> { Accounts.rows().read_only() }
-pub fn edit_accounts(_: Admin) -> sql.Writable<Accounts, sql.Everyone> { Accounts.rows() }
+
+// This is only for inserts. Changing an account takes its turn, and so an AccountAdmin.
+pub fn add_accounts(_: Admin) -> sql.Writable<Accounts, sql.Everyone> { Accounts.rows() }
+
+pub fn edit_account(admin: AccountAdmin) -> sql.Writable<Accounts, sql.Everyone> {
+  Accounts.rows().where("id = {admin.account_id}")
+}
 
 pub type Periods {}
 Periods is tables.Shared { name = "authorized_period" }
 
 pub fn periods() -> sql.Rows<Periods> { Periods.rows().read_only() }
-pub fn edit_periods(_: Admin) -> sql.Writable<Periods, sql.Everyone> { Periods.rows() }
+
+pub fn edit_periods(admin: AccountAdmin) -> sql.Writable<Periods, sql.Everyone> {
+  Periods.rows().where("reviewer_id = {admin.account_id}")
+}
 
 // Keeps the reviewer's dates from being replaced until this transaction commits.
 pub fn hold_periods(reviewer: Reviewer, edit tx: Tx) {

@@ -8,7 +8,7 @@ import server/http { Created, SignedIn }
 import server/owned
 import server/row_ids { Id }
 import server/verbs { Verbs }
-import ./access { Accounts, Admin, Bearer, Role }
+import ./access { AccountAdmin, Accounts, Admin, Bearer, Role }
 
 pub fn add_routes(edit router: http.Router<Bearer>) {
   router.read("GET /accounts", list_accounts)
@@ -31,7 +31,7 @@ fn list_accounts(_: SignedIn<Bearer>, paging: owned.Wanted<100>) -> Page<Account
 
 fn add_account(admin: Admin, edit tx: Tx, new: NewAccount) -> Created<Account> {
   added = tx.execute_one<Account>("""
-    insert into {access.edit_accounts(admin)} (name, roles) values ({new.name}, {new.roles}::text[])
+    insert into {access.add_accounts(admin)} (name, roles) values ({new.name}, {new.roles}::text[])
     on conflict (name) do nothing returning id, name, roles
     """)
   Created(added else fail error.conflict("an account has that name", code: "name_taken"))
@@ -47,25 +47,23 @@ fn refuse_first_admin(id: Int) {
 
 data NewRoles is Json { roles: Set<Role> }
 
-fn set_roles(admin: Admin, edit tx: Tx, id: Int, new: NewRoles) -> Account {
-  refuse_first_admin(id)
+fn set_roles(admin: AccountAdmin, edit tx: Tx, new: NewRoles) -> Account {
+  refuse_first_admin(admin.account_id)
   error.found(tx.execute_one<Account>("""
-    update {access.edit_accounts(admin)} set roles = {new.roles}::text[] where id = {id}
+    update {access.edit_account(admin)} set roles = {new.roles}::text[]
     returning id, name, roles
     """))
 }
 
 // The account's last token stops working.
-fn replace_token(admin: Admin, edit tx: Tx, id: Int) -> http.Response {
-  refuse_first_admin(id)
+fn replace_token(admin: AccountAdmin, edit tx: Tx) -> http.Response {
+  refuse_first_admin(admin.account_id)
   token = auth.new_token()
-  tx.must_change(
-    "update {access.edit_accounts(admin)} set token_hash = {token.hash} where id = {id}"
-  )
+  tx.must_change("update {access.edit_account(admin)} set token_hash = {token.hash}")
   http.json_with_token(201, "token", token)
 }
 
-fn revoke_token(admin: Admin, edit tx: Tx, id: Int) {
-  refuse_first_admin(id)
-  tx.must_change("update {access.edit_accounts(admin)} set token_hash = null where id = {id}")
+fn revoke_token(admin: AccountAdmin, edit tx: Tx) {
+  refuse_first_admin(admin.account_id)
+  tx.must_change("update {access.edit_account(admin)} set token_hash = null")
 }

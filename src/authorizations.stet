@@ -7,7 +7,7 @@ import server/db { Tx }
 import server/http { SignedIn }
 import server/row
 import server/verbs { Verbs }
-import ./access { Admin, Bearer, Role }
+import ./access { AccountAdmin, Bearer, Role }
 import ./roster { Period, Roster }
 
 pub fn add_routes(edit router: http.Router<Bearer>) {
@@ -33,7 +33,8 @@ fn show_authorization(_: SignedIn<Bearer>, edit tx: Tx, id: Int) -> Authorizatio
 data PeriodRow is Row { reviewer_id: Int, period: Period }
 
 // Replaces all of the account's periods, so that one call can extend, shorten or withdraw them.
-fn set_authorization(admin: Admin, edit tx: Tx, id: Int, new: Authorization) {
+fn set_authorization(admin: AccountAdmin, edit tx: Tx, new: Authorization) {
+  id = admin.account_id
   require_account(edit tx, id)
   for period in new.periods {
     error.check(period.first_day <= period.last_day, "a period can't end before it begins")
@@ -41,7 +42,7 @@ fn set_authorization(admin: Admin, edit tx: Tx, id: Int, new: Authorization) {
   }
 
   periods = access.edit_periods(admin)
-  tx.execute("delete from {periods} where reviewer_id = {id}")
+  tx.execute("delete from {periods}")
   _ = tx.insert_all(periods, new.periods.map(period => PeriodRow { reviewer_id: id, period }))
 }
 

@@ -357,8 +357,10 @@ test "a rename that's held up while its manual is published leaves no gap or rep
     renaming = ask_for_boiler(set_up_renamer(), "kettle")
     publishing = admin().new_request("POST", "/manuals/kettle/publications", "")
     (published, renamed) = overlap(publishing, renaming, pause)
-    expect renamed.status() == 200 and published.status() == 404
-    expect admin().post("/manuals/boiler/publications", "").int_at("number") == 2
+    next_number = admin().post("/manuals/boiler/publications", "").int_at("number")
+    expect renamed.status() == 200
+    expect (published.status(), next_number)
+      == if pause == :before_it_saves { (201, 3) } else { (404, 2) }
   })
 }
 

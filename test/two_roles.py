@@ -3,6 +3,8 @@
 import random
 import time
 from concurrent.futures import ThreadPoolExecutor
+from contextlib import nullcontext
+from threading import Lock
 
 from driver import ADMIN, call, include, promptly, run, send
 
@@ -74,7 +76,7 @@ def two_roles(team):
     admins = [add_approving_admin(team, f"both-{at}")[0] for at in range(8)]
     publish_together(team, admins)
 
-    token, ninth = team.add_person("admin")
+    token, ninth = team.add_person("admin", "ninth")
     stop_busy_publisher(token, 401, admins[0], "DELETE", f"/accounts/{ninth}/token", None, 204)
     token = call(ADMIN, "POST", f"/accounts/{ninth}/token", None, 201)["token"]
     stop_busy_publisher(token, 403, admins[0], "PUT", f"/accounts/{ninth}/roles", {"roles": []})
@@ -94,6 +96,8 @@ def every_role(team):
     for account in tokens:
         call(team.writer, "POST", "/manuals", {"name": f"of-{account}", "root": "whole"}, 201)
 
+    issuing = {account: Lock() for account in tokens}  # So that the token that's kept is the last.
+
     def act(seed):
         draw = random.Random(seed)
         me, other = draw.choice(list(tokens)), draw.choice(list(tokens))
@@ -104,15 +108,15 @@ def every_role(team):
             ("POST", f"/fragments/part-{other}/revisions", {"text": "Hotter"}),
             ("PUT", f"/manuals/of-{other}/name", {"name": f"away-{other}"}),
         ])
-        status, reply = send(tokens[me], method, path, body)
+        with issuing[other] if path.endswith("/token") else nullcontext():
+            status, reply = send(tokens[me], method, path, body)
+            if "token" in (reply or {}):
+                tokens[other] = reply["token"]
         assert status < 500, (method, path, status, reply)
 
         # Publishing has to stay possible.
-        if status == 201 and path.endswith("/token"):
-            tokens[other] = reply["token"]
-        elif status == 201 and path.endswith("/revisions"):
-            send(tokens[me], "POST", f"{path}/{reply['number']}/withdrawal")
-            send(tokens[other], "POST", f"{path}/{reply['number']}/approvals")
+        if status == 201 and path.endswith("/revisions"):
+            call(team.reviewer, "POST", f"{path}/{reply['number']}/rejection", {"reason": "No."}, 201)
         elif status == 200 and path.endswith("/name"):
             send(team.writer, "PUT", f"/manuals/away-{other}/name", {"name": f"of-{other}"})
         return status == 201 and path.endswith("/publications")
