@@ -1,6 +1,7 @@
 // A request that says something which its route doesn't take is refused, and changes nothing.
 import keys
-import server/scenarios { anonymous }
+import server/scenarios { Call, TestClient, anonymous }
+import ./races { aim_write, saved_rows, set_up_colleagues, writes }
 import ./team {
   add_manual, add_person, add_reviewer, admin, revise, test_keys, with_server, write_fragment,
 }
@@ -40,5 +41,48 @@ test "a no doesn't approve, and a dry run doesn't publish" {
     }
 
     expect w.client.get("/manuals").status() == 200
+  })
+}
+
+// ## Every route
+
+// Sends the request as a stranger would, and then as this client.
+fn statuses_of(request: Call, client: TestClient) -> List<Int> {
+  [anonymous(), copy client].map(sender => {
+    sender.call(request.method, request.path, request.body).status()
+  })
+}
+
+// `writes` has every route that writes, including any that are added later.
+test "no write goes ahead with a body that says more than it takes, or that it can't read" {
+  at = each(0..writes.size)
+  with_server(() => {
+    [eve, ada] = set_up_colleagues() else panic("there are two")
+    (sound, roleless) = (aim_write(at, eve, ada), add_person("cy", []))
+    members = sound.body[1..sound.body.size - 1].trim()
+    more = if members.is_empty() { `"undo":true` } else { members + `,"undo":true` }
+    bodies: List<Text> = [
+      `{` + more + `}`,
+      sound.body + `{"undo":true}`,
+      "undo=true",
+      `"no"`,
+      "false",
+      "null",
+      "0",
+      "[]",
+      "[false]",
+      "\{",
+      " ",
+    ]
+
+    before = saved_rows()
+    for body in bodies {
+      request = Call { ..sound, body }
+      expect request.send().status() == 400
+      expect statuses_of(request, roleless.client) == [401, 403]
+    }
+
+    expect saved_rows() == before
+    expect sound.send().status() is 200 | 201 | 204
   })
 }

@@ -48,7 +48,7 @@ fn hold_up_next_write(pause: Pause, time: Duration) {
   }
 }
 
-fn saved_rows() -> List<List<Text?>> {
+pub fn saved_rows() -> List<List<Text?>> {
   test_db.rows("""
     select t::text from account t union all select t::text from authorized_period t
     union all select t::text from revision t union all select t::text from approval t
@@ -84,7 +84,7 @@ fn race(request: Call, pause: Pause, take_away: concurrent fn()) -> Reply {
 // ## The caller's own access
 
 // Each route that writes, with a request that works for someone who holds every role.
-const writes: List<(Text, Text, Text)> = [
+pub const writes: List<(Text, Text, Text)> = [
   ("POST", "/accounts", `{"name":"bo","roles":["admin"]}`),
   ("PUT", "/accounts/:id/roles", `{"roles":["admin"]}`),
   ("POST", "/accounts/:id/token", `{      }`),
@@ -402,7 +402,7 @@ test "a publication that's held up while another is made doesn't take its number
 
 // Two people who hold every role. Each alone has approved one part of the manual "hot", which is a
 // warning, and each has a draft that's named after them.
-fn set_up_colleagues() -> List<Person> {
+pub fn set_up_colleagues() -> List<Person> {
   (ann, names) = (add_person("ann", [:writer]), ["eve", "ada"])
   colleagues = List.filled_by(2, at => add_person(names[at], [:writer, :reviewer, :admin]))
   write_fragment(ann, "hot", `Hot! {{degrees}}`, is_warning: true)
@@ -418,7 +418,7 @@ fn set_up_colleagues() -> List<Person> {
 }
 
 // The write is aimed at the other person, or at the manual, wherever that can succeed.
-fn aim_write(at: Size, caller: Person, other: Person) -> Call {
+pub fn aim_write(at: Size, caller: Person, other: Person) -> Call {
   (method, pattern, body) = writes[at]
   author = if pattern.ends_with("/withdrawal") { caller } else { other }
   name = if pattern.contains(":number") { "draft-{author.id}" } else { "hot" }
