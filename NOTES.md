@@ -21,6 +21,7 @@
 14. A manual's publications are numbered from 1 with no gap or repeat, even if it's renamed while it's being published.
 15. Renaming never adds a manual to the outdated search, or drops one from it.
 16. Publishing never deadlocks with another request, whatever roles the callers hold.
+17. No write ignores what its body says.
 
 ## Other rules
 - All that a warning includes, at any depth, is part of that warning. That's decided for each manual: the stricter rule holds for a fragment that it uses both inside and outside a warning, and the ordinary one if it's only outside, whatever other manuals do. No mark changes.

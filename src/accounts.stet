@@ -9,6 +9,7 @@ import server/owned
 import server/row_ids { Id }
 import server/verbs { Verbs }
 import ./access { AccountAdmin, Accounts, Admin, Bearer, Role }
+import ./inputs { NoBody }
 
 pub fn add_routes(edit router: http.Router<Bearer>) {
   router.read("GET /accounts", list_accounts)
@@ -56,14 +57,14 @@ fn set_roles(admin: AccountAdmin, edit tx: Tx, new: NewRoles) -> Account {
 }
 
 // The account's last token stops working.
-fn replace_token(admin: AccountAdmin, edit tx: Tx) -> http.Response {
+fn replace_token(admin: AccountAdmin, edit tx: Tx, _: NoBody) -> http.Response {
   refuse_first_admin(admin.account_id)
   token = auth.new_token()
   tx.must_change("update {access.edit_account(admin)} set token_hash = {token.hash}")
   http.json_with_token(201, "token", token)
 }
 
-fn revoke_token(admin: AccountAdmin, edit tx: Tx) {
+fn revoke_token(admin: AccountAdmin, edit tx: Tx, _: NoBody) {
   refuse_first_admin(admin.account_id)
   tx.must_change("update {access.edit_account(admin)} set token_hash = null")
 }

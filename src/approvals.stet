@@ -11,6 +11,7 @@ import server/row_ids
 import server/verbs { Verbs }
 import ./access { Bearer, Reviewer, Turndowns, Writer }
 import ./authorizations
+import ./inputs { NoBody }
 import ./roster
 import ./syntax { Name }
 
@@ -63,7 +64,13 @@ fn refuse_turned_down(edit tx: Tx, revision: Written) {
   }
 }
 
-fn approve(reviewer: Reviewer, edit tx: Tx, name: Name, number: Int) -> Created<Approval> {
+fn approve(
+  reviewer: Reviewer,
+  edit tx: Tx,
+  name: Name,
+  number: Int,
+  _: NoBody,
+) -> Created<Approval> {
   revision = find_revision(edit tx, name, number)
   require_may_review(reviewer, edit tx, revision)
   refuse_turned_down(edit tx, revision)
@@ -101,7 +108,7 @@ fn reject(
   turn_down(edit tx, access.edit_rejections(reviewer), revision, reviewer.id, rejection.reason)
 }
 
-fn withdraw(writer: Writer, edit tx: Tx, name: Name, number: Int) -> Created<Turndown> {
+fn withdraw(writer: Writer, edit tx: Tx, name: Name, number: Int, _: NoBody) -> Created<Turndown> {
   revision = find_revision(edit tx, name, number)
   if revision.author_id != writer.id {
     fail error.forbidden("only its author can withdraw a revision", code: "not_author")

@@ -13,6 +13,7 @@ import server/verbs { Verbs }
 import ./access { Admin, Bearer, Publications }
 import ./assembly
 import ./drafts
+import ./inputs { NoBody }
 import ./manuals
 import ./refusals
 import ./release { Release }
@@ -50,7 +51,7 @@ fn publications_of(name: Name) -> sql.Rows<Publications> {
 // ## Publishing
 
 // The checks and the save are one serializable transaction, so what's saved is what was checked.
-fn publish(admin: Admin, edit tx: Tx, name: Name) -> Created<Summary> {
+fn publish(admin: Admin, edit tx: Tx, name: Name, _: NoBody) -> Created<Summary> {
   // What's saved under the manual's name is the draft that was read for its root.
   claim before save(_, _, manual, saved) {
     manual == name
