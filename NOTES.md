@@ -22,6 +22,7 @@
 15. Renaming never adds a manual to the outdated search, or drops one from it.
 16. Publishing never deadlocks with another request, whatever roles the callers hold.
 17. No write ignores what its body says.
+18. Someone who pages to the end of the outdated search with no error has seen, just once, each publication that was in it all along.
 
 ## Other rules
 - All that a warning includes, at any depth, is part of that warning. That's decided for each manual: the stricter rule holds for a fragment that it uses both inside and outside a warning, and the ordinary one if it's only outside, whatever other manuals do. No mark changes.
@@ -39,7 +40,7 @@
 - The first administrator's roles can't be changed, and it has no token but ADMIN_TOKEN.
 - No account, fragment or manual is deleted, and only a manual can be renamed. It keeps its id, its root and its publications.
 - Once a rename has been answered, nothing is published under the former name. A request to publish that had already begun gets 404.
-- Each page of the manuals or of the outdated search goes by the names at that moment. A manual that's renamed between two pages moves to its new place, which may be on a page that was already read, or on one that's still to come.
+- Each page of the manuals or of the outdated search shows that moment. An item that's added between two pages may fall on one that was already read.
 - A publication credits each revision to its earliest approver, and each part of a warning to the earliest who is authorized that day.
 - Publishing a manual that hasn't changed makes another publication.
 - Days are in UTC.

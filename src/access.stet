@@ -241,6 +241,12 @@ ManualNames is tables.Shared { name = "manual_name" }
 
 pub fn manual_names() -> sql.Rows<ManualNames> { ManualNames.rows().read_only() }
 
+// And to these, whenever one's name changes.
+pub type ManualRenames {}
+ManualRenames is tables.Shared { name = "manual_rename" }
+
+pub fn manual_renames() -> sql.Rows<ManualRenames> { ManualRenames.rows().read_only() }
+
 pub type Publications {}
 Publications is tables.Shared { name = "publication" }
 

@@ -182,6 +182,8 @@ pub Migrations is db.Schema {
         """,
     ),
     db.step("publish_under_present_name", publish_under_present_name),
+    db.step("record_renames", record_renames),
+    db_rules.on_delete("manual_rename_is_kept", "manual_rename", "false"),
   ]
 }
 
@@ -480,4 +482,22 @@ const publish_under_present_name: Sql = """
   end $$;
   create constraint trigger check_publication_name after insert on publication
     deferrable initially deferred for each row execute function check_publication_name()
+  """
+
+// Each change of a manual's name adds a row, so their count goes up as it commits. The highest id
+// might not, and a counter would have renames take turns. Earlier ones count once for each former
+// name.
+const record_renames: Sql = """
+  create table manual_rename (
+    id bigserial primary key,
+    manual_id bigint not null references manual);
+  create function record_rename() returns trigger language plpgsql as $$
+  begin
+    insert into manual_rename (manual_id) values (new.id);
+    return null;
+  end $$;
+  create trigger record_rename after update of name on manual
+    for each row when (new.name <> old.name) execute function record_rename();
+  insert into manual_rename (manual_id)
+    select n.manual_id from manual_name n join manual m on m.id = n.manual_id where m.name <> n.name
   """

@@ -8,6 +8,7 @@ import server/owned
 import server/verbs { Verbs }
 import ./access { Bearer }
 import ./fragments
+import ./manuals
 import ./syntax { Name }
 
 pub fn add_routes(edit router: http.Router<Bearer>) {
@@ -40,7 +41,7 @@ fn list_outdated(
     where r.fragment = {name} and (r.number < {current} or p.id = any({with_older_parts}))
     """
   if not filter.include_superseded { carriers = carriers.where("not is_superseded") }
-  tx.page<Carrier>(carriers, "manual, publication", paging.page())
+  manuals.page_by_name<Carrier>(edit tx, carriers, "manual, publication", paging.page())
 }
 
 // Returns the ids of the publications that have an older revision of something that this revision
