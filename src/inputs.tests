@@ -44,6 +44,32 @@ test "a no doesn't approve, and a dry run doesn't publish" {
   })
 }
 
+test "a misspelled option is refused, and doesn't shorten the search" {
+  with_server(() => {
+    (w, r) = (add_person("w", [:writer]), add_reviewer("r"))
+    write_fragment(w, "volts", "Set it to 900 V.", is_warning: true)
+    add_manual(w, "meter", "volts")
+    for (number, text) in [(2, "Set it to 90 V."), (3, "Set it to 9 V.")] {
+      revise(w, "volts", text)
+      team.approve(r, "volts", number)
+      expect admin().post("{publications}?dry_run=true", "").status() == 400
+      expect admin().post(publications, "").int_at("number") == number - 1
+    }
+
+    search = "/fragments/volts/outdated"
+    expect w.client.get("{search}?include_superseded=true&limit=5").json_at("items")
+      == `[{"manual":"meter","publication":1,"revision":2,"is_superseded":true}]`
+    misspelled = w.client.get("{search}?include-superseded=true")
+    expect misspelled.status() == 400 and misspelled.text_at("field") == "include-superseded"
+
+    for path in ["/review-queue?forme=true", "/manuals?for_me=true"] {
+      expect w.client.get(path).status() == 400
+    }
+
+    expect anonymous().get("/healthz?x=1").status() == 200
+  })
+}
+
 // ## Every route
 
 // Sends the request as a stranger would, and then as this client.
