@@ -1,6 +1,6 @@
 // A request that says something which its route doesn't take is refused, and changes nothing.
 import keys
-import server/scenarios { Call, TestClient, anonymous }
+import server/scenarios { Call, TestClient, anonymous, served_routes }
 import ./races { aim_write, saved_rows, set_up_colleagues, writes }
 import ./team {
   add_manual, add_person, add_reviewer, admin, revise, test_keys, with_server, write_fragment,
@@ -110,5 +110,72 @@ test "no write goes ahead with a body that says more than it takes, or that it c
 
     expect saved_rows() == before
     expect sound.send().status() is 200 | 201 | 204
+  })
+}
+
+const real_options: List<Text> = ["after", "limit", "include_superseded", "for_me"]
+
+// Each is as it's sent, and then its name.
+const unknown_options: List<(Text, Text)> = [
+  ("dry_run=true", "dry_run"),
+  ("all", "all"),
+  ("all=", "all"),
+  ("LIMIT=1", "LIMIT"),
+  ("limit%5B%5D=1", "limit[]"),
+  ("for+me=true", "for me"),
+  ("x=1;limit=1", "x"),
+  ("&x=%zz&", "x"),
+  ("%zz=1", "%zz"),
+]
+
+fn with_query(request: Call, query: Str) -> Call {
+  Call { ..request, path: "{request.path}?{query}" }
+}
+
+fn expect_no_option_ignored(sound: Call) {
+  // No option takes this value, so a route either refuses it or hasn't looked.
+  for name in real_options { expect with_query(sound, "{name}=~").send().status() == 400 }
+  for (query, name) in unknown_options {
+    refusal = with_query(sound, query).send()
+    expect refusal.status() == 400 and refusal.text_at("field") == name
+  }
+
+  expect with_query(sound, "=1").send().status() == 400
+}
+
+test "no write goes ahead with an option" {
+  at = each(0..writes.size)
+  with_server(() => {
+    [eve, ada] = set_up_colleagues() else panic("there are two")
+    (sound, roleless) = (aim_write(at, eve, ada), add_person("cy", []))
+    before = saved_rows()
+    expect_no_option_ignored(sound)
+    expect statuses_of(with_query(sound, "dry_run=true"), roleless.client) == [401, 403]
+    expect saved_rows() == before
+    expect with_query(sound, "").send().status() is 200 | 201 | 204
+  })
+}
+
+// This finds each route by itself, including any that are added later.
+test "no read ignores an option, and every list takes those for paging" {
+  with_server(() => {
+    [eve, _] = set_up_colleagues() else panic("there are two")
+    expect admin().post("/manuals/hot/publications", "").status() == 201
+    for (method, pattern) in served_routes() {
+      if method != "GET" or pattern == "/healthz" { continue }
+      path = pattern.replace(":id", "{eve.id}").replace(":name", "hot").replace(":number", "1")
+      sound = eve.client.new_request(method, path, "")
+      expect_no_option_ignored(sound)
+      expect anonymous().get("{path}?x=1").status() == 401
+
+      reply = sound.send()
+      expect reply.status() == 200
+      is_list = reply.body.starts_with(`{"items":`)
+      expect with_query(sound, "%6Cimit=1&after=&").send().status()
+        == if is_list { 200 } else { 400 }
+      if is_list {
+        expect with_query(sound, "limit=1&after=&x=1").send().text_at("field") == "x"
+      }
+    }
   })
 }
