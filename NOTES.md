@@ -21,7 +21,7 @@
 14. A manual's publications are numbered from 1 with no gap or repeat, even if it's renamed while it's being published.
 15. Renaming never adds a manual to the outdated search, or drops one from it.
 16. Publishing never deadlocks with another request, whatever roles the callers hold.
-17. No write ignores what its body says.
+17. No write ignores what its body says, and no route but `/healthz` ignores an option.
 18. Someone who pages to the end of the outdated search with no error has seen, just once, each publication that was in it all along.
 
 ## Other rules

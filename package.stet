@@ -8,3 +8,6 @@ limits src/main.stet
   // One file says who can reach each table. Plain SQL could reach any.
   only src/access may use server/tables
   nobody may use db.unchecked
+
+  // Its callers refuse unknown options, and a handler that took a plain SignedIn would ignore them.
+  only src/access may use http.SignedIn.admit

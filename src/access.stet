@@ -13,6 +13,7 @@ import server/row
 import server/row_ids { Id }
 import server/tables
 import server/verbs
+import ./inputs { NoOptions, Options }
 import ./release { Release }
 
 // ## Callers
@@ -55,8 +56,9 @@ fn find_bearer(take hash: [u8; 32]) -> auth.LookupResult<Bearer> {
 fn account_of(bearer: Bearer) -> Text { "{bearer.account_id}" }
 
 // Returns the caller's account id. Fails with 401 if their token has ended since they signed in,
-// and with 403 if they don't hold the role. Taking either away then waits for this request.
-fn id_if_holding(caller: SignedIn<Bearer>, edit tx: Tx, role: Role) -> Int {
+// with 403 if they don't hold the role, and then with 400 if they sent an option. Taking away the
+// token or the role waits for this request.
+fn id_if_holding(caller: SignedIn<Bearer>, given: Asked, edit tx: Tx, role: Role) -> Int {
   bearer = caller.id
   if can_lock(edit tx) {
     take_turn(edit tx, bearer.account_id)
@@ -65,6 +67,7 @@ fn id_if_holding(caller: SignedIn<Bearer>, edit tx: Tx, role: Role) -> Int {
     require_role(bearer, edit tx, role)
   }
 
+  inputs.refuse_unknown<NoOptions>(given.request)
   bearer.account_id
 }
 
@@ -104,12 +107,27 @@ fn can_lock(edit tx: Tx) -> Bool {
   row.required(tx.one<Bool>("select current_setting('transaction_read_only') = 'off'"))
 }
 
+// What an `admit` is given.
+pub data Asked { request: http.Request }
+
+// Any account may read. O lists the route's options, and a write takes none.
+pub check Reader<O = NoOptions> { pub readonly id: Int }
+
+pub Reader<O: Options> is verbs.Caller<Bearer> {
+  checks = []
+  may_write = false
+  fn admit(take by: SignedIn<Bearer>, given: Asked, edit _tx: verbs.NoDatabase) -> Reader<O> {
+    inputs.refuse_unknown<O>(given.request)
+    Reader<O> { id: by.id.account_id }
+  }
+}
+
 pub check Writer { pub readonly id: Int }
 
 pub Writer is verbs.Caller<Bearer> {
   checks = ["writer"]
-  fn admit(take by: SignedIn<Bearer>, _given: (), edit tx: Tx) -> Writer {
-    Writer { id: id_if_holding(by, edit tx, :writer) }
+  fn admit(take by: SignedIn<Bearer>, given: Asked, edit tx: Tx) -> Writer {
+    Writer { id: id_if_holding(by, given, edit tx, :writer) }
   }
 }
 
@@ -117,8 +135,8 @@ pub check Reviewer { pub readonly id: Int }
 
 pub Reviewer is verbs.Caller<Bearer> {
   checks = ["reviewer"]
-  fn admit(take by: SignedIn<Bearer>, _given: (), edit tx: Tx) -> Reviewer {
-    Reviewer { id: id_if_holding(by, edit tx, :reviewer) }
+  fn admit(take by: SignedIn<Bearer>, given: Asked, edit tx: Tx) -> Reviewer {
+    Reviewer { id: id_if_holding(by, given, edit tx, :reviewer) }
   }
 }
 
@@ -126,21 +144,22 @@ pub check Admin { pub readonly id: Int }
 
 pub Admin is verbs.Caller<Bearer> {
   checks = ["admin"]
-  fn admit(take by: SignedIn<Bearer>, _given: (), edit tx: Tx) -> Admin {
-    Admin { id: id_if_holding(by, edit tx, :admin) }
+  fn admit(take by: SignedIn<Bearer>, given: Asked, edit tx: Tx) -> Admin {
+    Admin { id: id_if_holding(by, given, edit tx, :admin) }
   }
 }
 
 // An administrator who is changing the account in the path, which stays locked until the commit.
 pub check AccountAdmin { pub readonly account_id: Int }
 
-pub data AccountPath { id: http.Later<Int> }
+pub data AskedOfAccount { request: http.Request, id: http.Later<Int> }
 
 pub AccountAdmin is verbs.Caller<Bearer> {
   checks = ["admin"]
-  fn admit(take by: SignedIn<Bearer>, given: AccountPath, edit tx: Tx) -> AccountAdmin {
+  fn admit(take by: SignedIn<Bearer>, given: AskedOfAccount, edit tx: Tx) -> AccountAdmin {
     // Nobody else gets as far as taking another account's turn.
     require_role(by.id, edit tx, :admin)
+    inputs.refuse_unknown<NoOptions>(given.request)
     account_id = given.id.read()
     if can_lock(edit tx) {
       take_turn(edit tx, min(by.id.account_id, account_id))

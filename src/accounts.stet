@@ -4,12 +4,12 @@ import json { Json }
 import sql { Row }
 import server/auth
 import server/db { Page, Tx }
-import server/http { Created, SignedIn }
+import server/http { Created }
 import server/owned
 import server/row_ids { Id }
 import server/verbs { Verbs }
-import ./access { AccountAdmin, Accounts, Admin, Bearer, Role }
-import ./inputs { NoBody }
+import ./access { AccountAdmin, Accounts, Admin, Bearer, Reader, Role }
+import ./inputs { NoBody, Paging }
 
 pub fn add_routes(edit router: http.Router<Bearer>) {
   router.read("GET /accounts", list_accounts)
@@ -26,7 +26,7 @@ type PersonName = Text where 1 <= it.char_count() <= 100
 data NewAccount is Json { name: PersonName, roles: Set<Role> }
 data Account is Json, Row { id: Id<Accounts>, name: Text, roles: List<Role> }
 
-fn list_accounts(_: SignedIn<Bearer>, paging: owned.Wanted<100>) -> Page<Account> {
+fn list_accounts(_: Reader<Paging>, paging: owned.Wanted<100>) -> Page<Account> {
   db.page<Account>(access.accounts(), "id", paging.page())
 }
 

@@ -4,14 +4,14 @@ import error
 import json { Json }
 import sql { Row }
 import server/db { Page, Tx }
-import server/http { Created, SignedIn }
+import server/http { Created }
 import server/owned
 import server/row
 import server/row_ids
 import server/verbs { Verbs }
-import ./access { Bearer, Reviewer, Turndowns, Writer }
+import ./access { Bearer, Reader, Reviewer, Turndowns, Writer }
 import ./authorizations
-import ./inputs { NoBody }
+import ./inputs { NoBody, Paging }
 import ./roster
 import ./syntax { Name }
 
@@ -34,7 +34,7 @@ fn find_revision(edit tx: Tx, name: Name, number: Int) -> Written {
 }
 
 fn list_approvals(
-  _: SignedIn<Bearer>,
+  _: Reader<Paging>,
   edit tx: Tx,
   name: Name,
   number: Int,

@@ -4,10 +4,10 @@ import json { Json }
 import sql { Row }
 import time { Date }
 import server/db { Tx }
-import server/http { SignedIn }
+import server/http
 import server/row
 import server/verbs { Verbs }
-import ./access { AccountAdmin, Bearer, Role }
+import ./access { AccountAdmin, Bearer, Reader, Role }
 import ./roster { Period, Roster }
 
 pub fn add_routes(edit router: http.Router<Bearer>) {
@@ -21,7 +21,7 @@ fn require_account(edit tx: Tx, id: Int) {
   _ = error.found(tx.one<Int>("select id from {access.accounts()} where id = {id}"))
 }
 
-fn show_authorization(_: SignedIn<Bearer>, edit tx: Tx, id: Int) -> Authorization {
+fn show_authorization(_: Reader, edit tx: Tx, id: Int) -> Authorization {
   require_account(edit tx, id)
   periods = tx.all<Period>("""
     select first_day, last_day from {access.periods()} where reviewer_id = {id}

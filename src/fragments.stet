@@ -3,13 +3,14 @@ import error
 import json { Json }
 import sql { Row }
 import server/db { Page, Tx }
-import server/http { Created, SignedIn }
+import server/http { Created }
 import server/owned
 import server/row
 import server/row_ids { Id }
 import server/verbs { Verbs }
-import ./access { Bearer, Revisions, Writer }
+import ./access { Bearer, Reader, Revisions, Writer }
 import ./approvals { Turndown }
+import ./inputs { Paging }
 import ./syntax { Name }
 
 const max_text_bytes = 200_000
@@ -129,11 +130,11 @@ fn one_of_each() -> sql.Rows<Stored> {
     """
 }
 
-fn list_fragments(_: SignedIn<Bearer>, paging: owned.Wanted<100>) -> Page<Summary> {
+fn list_fragments(_: Reader<Paging>, paging: owned.Wanted<100>) -> Page<Summary> {
   db.page<Summary>(one_of_each(), "fragment", paging.page())
 }
 
-fn show_fragment(_: SignedIn<Bearer>, name: Name) -> Revision {
+fn show_fragment(_: Reader, name: Name) -> Revision {
   error.found(db.one<Stored>("select * from {one_of_each()} s where fragment = {name}")).shown()
 }
 
@@ -143,7 +144,7 @@ fn latest_number(edit tx: Tx, name: Name) -> Int {
 }
 
 fn list_revisions(
-  _: SignedIn<Bearer>,
+  _: Reader<Paging>,
   edit tx: Tx,
   name: Name,
   paging: owned.Wanted<100>,
@@ -152,7 +153,7 @@ fn list_revisions(
   tx.page<Summary>(with_states().where("fragment = {name}"), "number", paging.page())
 }
 
-fn show_revision(_: SignedIn<Bearer>, name: Name, number: Int) -> Revision {
+fn show_revision(_: Reader, name: Name, number: Int) -> Revision {
   found =
     db.one<Stored>("select * from {with_states()} s where fragment = {name} and number = {number}")
   error.found(found).shown()

@@ -4,13 +4,14 @@ import error
 import json { Json }
 import sql { Row }
 import server/db { Page, PageRequest, Tx }
-import server/http { Created, SignedIn }
+import server/http { Created }
 import server/owned
 import server/row
 import server/row_ids { Id }
 import server/verbs { Verbs }
-import ./access { Bearer, Manuals, Writer }
+import ./access { Bearer, Manuals, Reader, Writer }
 import ./drafts
+import ./inputs { Paging }
 import ./release { Problems }
 import ./syntax { Name }
 
@@ -67,14 +68,14 @@ fn split_count(next: Str) -> (Int, Text?) {
   if first.to_int() is some(count) and rest is some(place) { (count, place) } else { (0, next) }
 }
 
-fn list_manuals(_: SignedIn<Bearer>, edit tx: Tx, paging: owned.Wanted<100>) -> Page<Manual> {
+fn list_manuals(_: Reader<Paging>, edit tx: Tx, paging: owned.Wanted<100>) -> Page<Manual> {
   page_by_name<Manual>(edit tx, access.manuals(), "name", paging.page())
 }
 
-fn show_manual(_: SignedIn<Bearer>, edit tx: Tx, name: Name) -> Manual { find(edit tx, name) }
+fn show_manual(_: Reader, edit tx: Tx, name: Name) -> Manual { find(edit tx, name) }
 
 // What would stop the manual from being published now.
-fn show_problems(_: SignedIn<Bearer>, edit tx: Tx, name: Name) -> Problems {
+fn show_problems(_: Reader, edit tx: Tx, name: Name) -> Problems {
   root = find(edit tx, name).root
   drafts.load(edit tx, root).problems()
 }

@@ -3,11 +3,12 @@
 import json { Json }
 import sql { Row }
 import server/db { Page, Tx }
-import server/http { SignedIn }
+import server/http
 import server/owned
 import server/verbs { Verbs }
-import ./access { Bearer }
+import ./access { Bearer, Reader }
 import ./fragments
+import ./inputs { Options, Paging }
 import ./manuals
 import ./syntax { Name }
 
@@ -18,9 +19,10 @@ pub fn add_routes(edit router: http.Router<Bearer>) {
 // `manual` is its present name. `publication` and `revision` are numbers, as in their paths.
 data Carrier is Json, Row { manual: Text, publication: Int, revision: Int, is_superseded: Bool }
 data Filter is http.Query { include_superseded: Bool = false }
+Filter is Options { names = Paging.names + ["include_superseded"] }
 
 fn list_outdated(
-  _: SignedIn<Bearer>,
+  _: Reader<Filter>,
   edit tx: Tx,
   name: Name,
   filter: Filter,

@@ -5,15 +5,15 @@ import format
 import json { Json }
 import sql { Row }
 import server/db { Page, Tx }
-import server/http { Created, SignedIn }
+import server/http { Created }
 import server/owned
 import server/row
 import server/row_ids { Id }
 import server/verbs { Verbs }
-import ./access { Admin, Bearer, Publications }
+import ./access { Admin, Bearer, Publications, Reader }
 import ./assembly
 import ./drafts
-import ./inputs { NoBody }
+import ./inputs { NoBody, Paging }
 import ./manuals
 import ./refusals
 import ./release { Release }
@@ -102,7 +102,7 @@ fn save(admin: Admin, edit tx: Tx, manual: Name, checked: Release) -> Summary {
 // ## Reading
 
 fn list_publications(
-  _: SignedIn<Bearer>,
+  _: Reader<Paging>,
   edit tx: Tx,
   name: Name,
   paging: owned.Wanted<100>,
@@ -123,7 +123,7 @@ data Used is Json, Row {
 data Publication is Json { summary: format.Flat<Summary>, revisions: List<Used>, text: Text }
 data Stored is Row { summary: Summary, text: Text }
 
-fn show_publication(_: SignedIn<Bearer>, edit tx: Tx, name: Name, number: Int) -> Publication {
+fn show_publication(_: Reader, edit tx: Tx, name: Name, number: Int) -> Publication {
   stored = error.found(tx.one<Stored>("""
     select {summary_columns}, text from {publications_of(name)} where number = {number}
     """))
@@ -135,7 +135,7 @@ fn show_publication(_: SignedIn<Bearer>, edit tx: Tx, name: Name, number: Int) -
   Publication { summary: format.Flat(stored.summary), revisions, text: stored.text }
 }
 
-fn show_text(_: SignedIn<Bearer>, name: Name, number: Int) -> http.Response {
+fn show_text(_: Reader, name: Name, number: Int) -> http.Response {
   http.text(
     200,
     error.found(db.one<Text>("select text from {publications_of(name)} where number = {number}")),

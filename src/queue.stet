@@ -2,12 +2,13 @@
 import json { Json }
 import sql { Row }
 import server/db { Page, Tx }
-import server/http { SignedIn }
+import server/http
 import server/owned
 import server/verbs { Verbs }
-import ./access { Bearer }
+import ./access { Bearer, Reader }
 import ./authorizations
 import ./fragments
+import ./inputs { Options, Paging }
 
 pub fn add_routes(edit router: http.Router<Bearer>) {
   router.query("GET /review-queue", list_queue)
@@ -30,9 +31,10 @@ data Item is Row {
 Item is Json { skip id }
 
 data Filter is http.Query { for_me: Bool = false }
+Filter is Options { names = Paging.names + ["for_me"] }
 
 fn list_queue(
-  caller: SignedIn<Bearer>,
+  caller: Reader<Filter>,
   edit tx: Tx,
   filter: Filter,
   paging: owned.Wanted<100>,
@@ -41,7 +43,7 @@ fn list_queue(
   var items = awaiting(authorized_ids)
   if filter.for_me {
     // If they're authorized, nothing that they've already approved is in the queue.
-    me = caller.id.account_id
+    me = caller.id
     items = items.where("{authorized_ids.has(me)} and author_id <> {me}")
   }
 
