@@ -1,8 +1,8 @@
 import keys
-import server/scenarios
+import server/scenarios { Reply }
 import server/test_db
 import ./team {
-  add_manual, add_person, add_reviewer, admin, approve, revise, test_keys, with_server,
+  add_manual, add_person, add_reviewer, admin, approve, error_of, revise, test_keys, with_server,
   write_fragment,
 }
 
@@ -105,5 +105,33 @@ test "whatever a manual's shape, the work of refusing it is bounded by the limit
         expect searches_to_refuse(limits) <= 2 * (allowed + 2)
       }
     }
+  })
+}
+
+// ## Too much text
+
+const no_problems: Str = `{"missing":[],"circular":[],"unapproved":[],"unauthorized_warnings":[]}`
+
+fn publish() -> Reply { admin().post("/manuals/kettle/publications", "") }
+
+test "asking for the problems of a manual whose text is too large gets publishing's refusal" {
+  with_server(() => {
+    (w, r) = (add_person("w", [:writer]), add_reviewer("r"))
+    write_fragment(w, "slab", "x".repeat(200_000))
+    approve(r, "slab", 1)
+    write_fragment(w, "huge", `{{slab}}`.repeat(41))
+    add_manual(w, "kettle", "huge")
+    expect problems()
+      == `{"missing":[],"circular":[],"unapproved":["huge"],"unauthorized_warnings":[]}`
+
+    approve(r, "huge", 1)
+    expect error_of(admin().get("/manuals/kettle/problems")) == "409 too_large"
+    expect error_of(publish()) == "409 too_large"
+
+    revise(w, "huge", `{{slab}}`.repeat(40))
+    approve(r, "huge", 2)
+    expect problems() == no_problems
+    expect publish().status() == 201
+    expect test_db.rows("select octet_length(text) from publication") == [[some("8000000")]]
   })
 }
