@@ -135,3 +135,40 @@ test "asking for the problems of a manual whose text is too large gets publishin
     expect test_db.rows("select octet_length(text) from publication") == [[some("8000000")]]
   })
 }
+
+type Flaw = sound | unapproved | missing | circular | unauthorized
+
+test "a manual's problems say what publishing it would, on either side of the limit on its text" {
+  set_time_limit(5m)
+  (flaw, extra_bytes) = (each(Flaw.all), each(0, 1, 8_000_000))
+  with_server(() => {
+    (ann, rex) = (add_person("ann", [:writer]), add_reviewer("rex"))
+
+    // f6 has 8 bytes, and each of the others has ten of the next, so f0 has just 8,000,000.
+    write_fragment(ann, "f6", "éééé", is_warning: true)
+    for at in 0..6 { write_fragment(ann, "f{at}", include(at + 1).repeat(10)) }
+    for at in 0..=6 { approve(rex, "f{at}", 1) }
+
+    extra = if extra_bytes == 8_000_000 { include(0) } else { ".".repeat(extra_bytes) }
+    flawed = match flaw {
+      :missing => include(7)
+      :circular => `{{body}}`
+      else => ""
+    }
+
+    write_fragment(ann, "body", include(0) + extra + flawed)
+    if flaw != :unapproved { approve(rex, "body", 1) }
+    if flaw == :unauthorized { team.set_roles(rex, []) }
+    add_manual(ann, "kettle", "body")
+
+    (asked, published) = (admin().get("/manuals/kettle/problems"), publish())
+    expect (asked.body == no_problems) == (published.status() == 201)
+    if flaw != :sound {
+      expect asked.status() == 200 and asked.body == published.json_at("problems")
+    } else if extra_bytes > 0 {
+      expect error_of(asked) == "409 too_large" and asked.body == published.body
+    } else {
+      expect published.status() == 201
+    }
+  })
+}
