@@ -74,10 +74,14 @@ fn list_manuals(_: Reader<Paging>, edit tx: Tx, paging: owned.Wanted<100>) -> Pa
 
 fn show_manual(_: Reader, edit tx: Tx, name: Name) -> Manual { find(edit tx, name) }
 
-// What would stop the manual from being published now.
+// What would stop the manual from being published now. If that's its size, this fails as publishing
+// would.
 fn show_problems(_: Reader, edit tx: Tx, name: Name) -> Problems {
   root = find(edit tx, name).root
-  drafts.load(edit tx, root).problems()
+  draft = drafts.load(edit tx, root)
+  checked = draft.release() catch problems { return problems }
+  _ = drafts.text_of(checked)
+  Problems { missing: [], circular: [], unapproved: [], unauthorized_warnings: [] }
 }
 
 data NewManual is Json { name: Name, root: Name }

@@ -11,15 +11,12 @@ import server/row
 import server/row_ids { Id }
 import server/verbs { Verbs }
 import ./access { Admin, Bearer, Publications, Reader }
-import ./assembly
 import ./drafts
 import ./inputs { NoBody, Paging }
 import ./manuals
 import ./refusals
 import ./release { Release }
 import ./syntax { Name }
-
-const max_text_bytes = 8_000_000
 
 pub fn add_routes(edit router: http.Router<Bearer>) {
   router.query("GET /manuals/:name/publications", list_publications)
@@ -70,11 +67,7 @@ fn publish(admin: Admin, edit tx: Tx, name: Name, _: NoBody) -> Created<Summary>
 data UsedRow is Row { publication_id: Id<Publications>, revision_id: Int, approved_by: Int }
 
 fn save(admin: Admin, edit tx: Tx, manual: Name, checked: Release) -> Summary {
-  text = assembly.assemble(checked, max_text_bytes) else fail error.conflict(
-    "the manual's text would have over {max_text_bytes} bytes",
-    code: "too_large",
-  )
-
+  text = drafts.text_of(checked)
   number =
     1 + row.required(tx.one<Int>("select coalesce(max(number), 0) from {publications_of(manual)}"))
   draft = checked.draft

@@ -23,6 +23,7 @@ def deepest(team):
     root, last = names[0], names[-1]
     chain = {outer: words + include(inner) for outer, inner in zip(names, names[1:])}
     team.add_manual(root, chain | {last: "Hot!"})
+    assert not any(call(ADMIN, "GET", f"/manuals/{root}/problems").values())
     published = publish_while_others_write(team, root)
     assert published["text"] == words * (MAX_FRAGMENTS - 1) + "Hot!"
     assert len(published["revisions"]) == MAX_FRAGMENTS
@@ -45,10 +46,12 @@ def longest(team):
     """The longest revision and the longest text, in a character that JSON needs six bytes for."""
     copies = include("filler") * (MAX_MANUAL_BYTES // MAX_REVISION_BYTES)
     team.add_manual("long", {"long": copies, "filler": "\x01" * MAX_REVISION_BYTES})
+    assert not any(call(ADMIN, "GET", "/manuals/long/problems").values())
     assert publish("long")["text"] == "\x01" * MAX_MANUAL_BYTES
 
     team.revise("long", copies + ".")
     assert refusal("long")["code"] == "too_large"
+    assert call(ADMIN, "GET", "/manuals/long/problems", None, 409) == refusal("long")
 
 
 def densest(team):
@@ -56,7 +59,7 @@ def densest(team):
     names = [str(at) for at in range(1420)]
     fragments = {name: "".join(map(include, names[at + 1:])) or "." for at, name in enumerate(names)}
     team.add_manual("0", fragments)
-    assert not any(call(ADMIN, "GET", "/manuals/0/problems").values())
+    assert call(ADMIN, "GET", "/manuals/0/problems", None, 409) == refusal("0")
     assert "text would have" in refusal("0")["error"]
 
     team.revise(names[-1], include("0"))
