@@ -1,8 +1,7 @@
 # Notes
 
 ## Open questions
-- Should a former name still reach a manual's publications? Renaming lists four things that get 404 by a former name, and reading publications isn't one. By rule 1 a link to a publication keeps working, so every name that a manual has had reads all of its publications, and their list.
-- Which name should an earlier publication show? By rule 1 its `manual` stays the name that it was published under, in the list too.
+None.
 
 ## Rules that always hold
 1. A publication reads the same forever, even if its manual is renamed, and so does each revision that it lists.
@@ -30,6 +29,7 @@
 - A revision may include a fragment that doesn't exist yet, or one that leads back to it. Only publishing refuses those.
 - A text, a reason or an account's name can't contain the character U+0000.
 - Marking a fragment as a warning takes a new revision, and so a new approval. Once a marked revision is approved, the fragment can never be unmarked.
+- A body of only spaces isn't empty, so it gets 400. Spaces in or around `{}` are fine.
 - An approval can't be withdrawn. Save a new revision instead.
 - Withdrawing takes the writer role, so an author who has lost it gets 403 `wrong_role`.
 - The outdated search on a fragment whose revisions are all turned down is empty, and not a 404.
@@ -39,6 +39,8 @@
 - Setting a reviewer's dates replaces all of their earlier ones, which aren't kept.
 - The first administrator's roles can't be changed, and it has no token but ADMIN_TOKEN.
 - No account, fragment or manual is deleted, and only a manual can be renamed. It keeps its id, its root and its publications.
+- Every name that a manual has had reads all of its publications, and their list.
+- A publication's `manual` stays the name that it was published under.
 - Once a rename has been answered, nothing is published under the former name. A request to publish that had already begun gets 404.
 - Each page of the manuals or of the outdated search shows that moment. An item that's added between two pages may fall on one that was already read.
 - A publication credits each revision to its earliest approver, and each part of a warning to the earliest who is authorized that day.
