@@ -2,7 +2,7 @@ import keys
 import tasks
 import server/scenarios { anonymous, wait }
 import server/two_worlds
-import ./team { add_person, admin, test_keys, with_server, with_token }
+import ./team { add_person, admin, error_of, test_keys, with_server, with_token }
 
 with scenarios
 with Keys, keys.KeyChecks = test_keys()
@@ -92,5 +92,29 @@ test "the first administrator can't be changed" {
     expect admin().put("/accounts/1/roles", `{"roles":["writer"]}`).text_at("code") == "first_admin"
     expect admin().post("/accounts/1/token", "").text_at("code") == "first_admin"
     expect admin().delete("/accounts/1/token").text_at("code") == "first_admin"
+  })
+}
+
+test "an administrator can replace their own token, and give up their own role" {
+  with_server(() => {
+    a = add_person("a", [:admin])
+    issued = a.client.post("/accounts/{a.id}/token", "")
+    expect issued.status() == 201
+    expect a.client.get("/accounts").status() == 401
+
+    renewed = with_token("a", issued.text_at("token"))
+    expect renewed.put("/accounts/{a.id}/roles", `{"roles":["writer"]}`).status() == 200
+    expect error_of(renewed.post("/accounts", `{"name":"bo","roles":[]}`)) == "403 wrong_role"
+  })
+}
+
+test "an account's name has 1 to 100 characters, and no role is listed twice" {
+  with_server(() => {
+    _ = add_person("é".repeat(100), [])
+    for name in ["é".repeat(101), "", `a\u0000b`] {
+      expect admin().post("/accounts", `{"roles":[],"name":"` + name + `"}`).status() == 400
+    }
+
+    expect admin().post("/accounts", `{"name":"bo","roles":["writer","writer"]}`).status() == 400
   })
 }

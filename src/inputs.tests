@@ -70,6 +70,27 @@ test "a misspelled option is refused, and doesn't shorten the search" {
   })
 }
 
+test "the caller is refused first, then an option, then the body, and then what isn't there" {
+  with_server(() => {
+    (w, no_roles) = (add_person("w", [:writer]), `{"roles": []}`)
+    for path in ["/accounts/99/roles", "/accounts/abc/roles"] {
+      for (client, status) in [(anonymous(), 401), (w.client, 403), (admin(), 400)] {
+        expect client.put("{path}?x=1", no_roles).status() == status
+      }
+
+      expect admin().put("{path}?x=1", no_roles).text_at("field") == "x"
+      expect admin().put(path, no_roles).status() == 404
+    }
+
+    for (query, field) in [("?x=1", "x"), ("", "a")] {
+      refusal = admin().post("/manuals/none/publications{query}", `{"a": 1}`)
+      expect refusal.status() == 400 and refusal.text_at("field") == field
+    }
+
+    expect admin().post("/manuals/none/publications", "").status() == 404
+  })
+}
+
 // ## Every route
 
 // Sends the request as a stranger would, and then as this client.
