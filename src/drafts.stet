@@ -6,8 +6,8 @@ import server/http
 import ./access
 import ./assembly
 import ./authorizations
-import ./fragments
 import ./release { Draft, Part, Release }
+import ./revisions
 import ./syntax { Name }
 
 // These bound the memory and the work of one request. Nesting has no limit of its own.
@@ -67,29 +67,19 @@ fn PartRow.part(self) -> Part {
   }
 }
 
-// A name that the root leads to. Both fields are none if no fragment has it.
+// A name that the root leads to. Both fields are none if no fragment has it, or if all of that
+// fragment's revisions are turned down.
 data Reached is Row { id: Int?, bytes: Int? }
 
-// `union` visits each name once, so a loop ends. Each lateral subquery is one lookup in an index,
-// which keeps a long chain from scanning the table at every level. Postgres follows inclusions only
-// as their rows are asked for, so the search stops at the first name that's over a limit.
+// Returns the ids of the current revisions that the root leads to. The search stops at the first
+// name that's over a limit, since no later row is asked for.
 fn find_revisions(edit tx: Tx, root: Name, limits: Limits) -> List<Int> {
-  fragments.keep_to_indexes(edit tx)
+  needed = revisions.reached_from("select {root}::text as name")
+  revisions.keep_to_indexes(edit tx)
   reached = tx.all<Reached>("""
-    with recursive needed (name) as (
-      select {root}::text
-      union
-      select unnest(current.includes) from needed, lateral (
-        select r.includes from {fragments.standing()} r where r.fragment = needed.name
-        order by r.number desc limit 1
-      ) current
-    ), sized as (
-      select current.id, current.bytes,
-        count(*) over so_far as total_names, sum(current.bytes) over so_far as total_bytes
-      from needed left join lateral (
-        select r.id, octet_length(r.text) as bytes from {fragments.standing()} r
-        where r.fragment = needed.name order by r.number desc limit 1
-      ) current on true
+    with sized as (
+      select id, bytes, count(*) over so_far as total_names, sum(bytes) over so_far as total_bytes
+      from {revisions.with_current(needed)} needed
       window so_far as (rows unbounded preceding)
     )
     select id, bytes from sized limit (

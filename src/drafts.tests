@@ -11,7 +11,7 @@ with Keys, keys.KeyChecks = test_keys()
 
 fn problems() -> Text { admin().get("/manuals/kettle/problems").body }
 
-test "a manual's problems are those of the latest revisions that its root leads to" {
+test "a manual's problems are those of the current revisions that its root leads to" {
   with_server(() => {
     (ann, rex) = (add_person("ann", [:writer]), add_reviewer("rex"))
     write_fragment(ann, "body", `{{steps}}`)

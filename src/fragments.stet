@@ -11,6 +11,7 @@ import server/verbs { Verbs }
 import ./access { Bearer, Reader, Revisions, Writer }
 import ./approvals { Turndown }
 import ./inputs { Paging }
+import ./revisions
 import ./syntax { Name }
 
 const max_text_bytes = 200_000
@@ -47,38 +48,6 @@ pub data Revision {
 pub Revision is Json { writes_null = true }
 pub Revision is Row { skip turned_down }
 pub Revision is row_ids.Searchable
-
-// ## Current revisions
-
-// The revisions that aren't turned down. A fragment's current revision is its highest of these.
-// `offset 0` keeps the test to one lookup for each row, where a join might read the whole table.
-pub fn standing() -> sql.Rows<Revisions> {
-  access.revisions().where("""
-    not exists (select 1 from {access.turndowns()} t where t.revision_id = revision.id offset 0)
-    """)
-}
-
-// It's none if every revision is turned down. Fails with 404 if there's no such fragment.
-pub fn current_number(edit tx: Tx, name: Name) -> Int? {
-  error.found(tx.one<Current>("""
-    select (
-      select r.number from {standing()} r where r.fragment = f.name order by r.number desc limit 1
-    ) as number
-    from {access.fragments()} f where f.name = {name}
-    """)).number
-}
-
-data Current is Row { number: Int? }
-
-// Call this before following inclusions. It lasts for the rest of the transaction.
-//
-// Postgres can't estimate such a walk. It would spend 0.3 s compiling even the shortest, and if its
-// statistics were out of date, it might scan a whole table for each fragment.
-pub fn keep_to_indexes(edit tx: Tx) {
-  _ = tx.one<Text>(
-    "select set_config('jit', 'off', true) || set_config('enable_seqscan', 'off', true)"
-  )
-}
 
 // ## Reading
 
@@ -121,11 +90,9 @@ fn one_of_each() -> sql.Rows<Stored> {
   """
     select f.name as fragment, s.id, s.number, s.is_warning, s.author_id, s.saved_at, s.includes,
       s.text, s.state, s.account_id, s.at, s.reason
-    from {access.fragments()} f, lateral (
-      select * from {with_states()} shown where shown.fragment = f.name and shown.number = coalesce(
-        (select r.number from {standing()} r where r.fragment = f.name order by r.number desc limit 1),
-        f.latest)
-      offset 0
+    from {revisions.all_current()} f, lateral (
+      select * from {with_states()} shown
+      where shown.fragment = f.name and shown.number = coalesce(f.number, f.latest) offset 0
     ) s
     """
 }
@@ -138,9 +105,8 @@ fn show_fragment(_: Reader, name: Name) -> Revision {
   error.found(db.one<Stored>("select * from {one_of_each()} s where fragment = {name}")).shown()
 }
 
-// Returns the number of the fragment's latest revision, or fails with 404.
-fn latest_number(edit tx: Tx, name: Name) -> Int {
-  error.found(tx.one<Int>("select latest from {access.fragments()} where name = {name}"))
+fn require_fragment(edit tx: Tx, name: Name) {
+  _ = error.found(tx.one<Int>("select 1 from {access.fragments()} where name = {name}"))
 }
 
 fn list_revisions(
@@ -149,7 +115,7 @@ fn list_revisions(
   name: Name,
   paging: owned.Wanted<100>,
 ) -> Page<Summary> {
-  _ = latest_number(edit tx, name)
+  require_fragment(edit tx, name)
   tx.page<Summary>(with_states().where("fragment = {name}"), "number", paging.page())
 }
 
@@ -190,18 +156,11 @@ fn add_revision(writer: Writer, edit tx: Tx, name: Name, new: NewRevision) -> Cr
   )
 
   // Otherwise a writer could get round the stricter rule for warnings by clearing the mark.
-  if new.is_warning == false and is_marked(edit tx, name) {
+  if new.is_warning == false and revisions.current(edit tx, name).is_warning == true {
     fail error.conflict("a safety warning can't be unmarked", code: "stays_a_warning")
   }
 
   Created(save(writer, edit tx, name, number, new.is_warning else was_warning, new.text))
-}
-
-fn is_marked(edit tx: Tx, name: Name) -> Bool {
-  mark = tx.one<Bool>(
-    "select is_warning from {standing()} where fragment = {name} order by number desc limit 1"
-  )
-  mark == true
 }
 
 // What it includes needn't exist yet, and may lead back to it. Publishing checks both.

@@ -14,9 +14,9 @@ test "a writer saves revisions, and the earlier ones stay as they were" {
 
     first = admin().get("/fragments/intro/revisions/1")
     expect first.text_at("text") == "Hello." and first.int_at("author_id") == ann.id
-    latest = admin().get("/fragments/intro")
-    expect latest.int_at("number") == 2 and latest.int_at("author_id") == bo.id
-    expect latest.json_at("includes") == `["hot"]`
+    current = admin().get("/fragments/intro")
+    expect current.int_at("number") == 2 and current.int_at("author_id") == bo.id
+    expect current.json_at("includes") == `["hot"]`
 
     expect admin().get("/fragments/intro/revisions").int_at("items.size") == 2
     listed = admin().get("/fragments")
@@ -71,7 +71,7 @@ fn revise_hot(number: Int, latest: Int, is_warning: Bool = true) -> sql.Statemen
     """
 }
 
-test "the database keeps a warning marked, and a fragment's latest revision its highest" {
+test "the database keeps a warning marked, and a fragment's `latest` its highest number" {
   with_server(() => {
     ann = add_person("ann", [:writer])
     write_fragment(ann, "hot", "Hot!", is_warning: true)

@@ -7,9 +7,9 @@ import server/http
 import server/owned
 import server/verbs { Verbs }
 import ./access { Bearer, Reader }
-import ./fragments
 import ./inputs { Options, Paging }
 import ./manuals
+import ./revisions { Named }
 import ./syntax { Name }
 
 pub fn add_routes(edit router: http.Router<Bearer>) {
@@ -29,7 +29,7 @@ fn list_outdated(
   paging: owned.Wanted<100>,
 ) -> Page<Carrier> {
   // If it has none, it was never approved or published, and no row matches.
-  current = fragments.current_number(edit tx, name)
+  current = revisions.current(edit tx, name).number
   with_older_parts = publications_with_older_parts(edit tx, name, current)
   var carriers: sql.Rows<Carrier> = """
     select m.name as manual, p.number as publication, r.number as revision, exists (
@@ -53,27 +53,17 @@ fn list_outdated(
 // the same inclusions as that publication did, until the first fragment that has changed since, and
 // finding that one is enough. For the same reason it can stop at a revision that was never
 // published, so drafts that are over a manual's limits add no work.
-//
-// As in src/drafts.stet, each lateral subquery is one lookup in an index. `offset 0` keeps the last
-// from being merged into a join, which might scan every publication's list.
 fn publications_with_older_parts(edit tx: Tx, name: Name, number: Int?) -> List<Int> {
-  fragments.keep_to_indexes(edit tx)
+  included: sql.Rows<Named> = """
+    select unnest(r.includes) as name from {access.revisions()} r
+    where r.fragment = {name} and r.number = {number} and r.is_warning
+    """
+  parts = revisions.reached_from(included, stops_at_unpublished: true)
+  revisions.keep_to_indexes(edit tx)
+
+  // `offset 0` keeps this from being merged into a join, which might scan every publication's list.
   tx.all<Int>("""
-    with recursive part (name) as (
-      select unnest(r.includes) from {access.revisions()} r
-      where r.fragment = {name} and r.number = {number} and r.is_warning
-      union
-      select unnest(current.includes) from part, lateral (
-        select r.id, r.includes from {fragments.standing()} r where r.fragment = part.name
-        order by r.number desc limit 1
-      ) current, lateral (
-        select 1 from {access.used_revisions()} u where u.revision_id = current.id limit 1
-      ) published
-    )
-    select distinct used.publication_id from part, lateral (
-      select r.id from {fragments.standing()} r where r.fragment = part.name
-      order by r.number desc offset 1
-    ) older, lateral (
+    select distinct used.publication_id from {revisions.older_than_current(parts)} older, lateral (
       select u.publication_id from {access.used_revisions()} u where u.revision_id = older.id offset 0
     ) used
     """)

@@ -7,8 +7,8 @@ import server/owned
 import server/verbs { Verbs }
 import ./access { Bearer, Reader }
 import ./authorizations
-import ./fragments
 import ./inputs { Options, Paging }
+import ./revisions
 
 pub fn add_routes(edit router: http.Router<Bearer>) {
   router.query("GET /review-queue", list_queue)
@@ -47,40 +47,35 @@ fn list_queue(
     items = items.where("{authorized_ids.has(me)} and author_id <> {me}")
   }
 
-  fragments.keep_to_indexes(edit tx)
+  revisions.keep_to_indexes(edit tx)
   tx.page<Item>(items, "id", paging.page())
 }
 
-// As in src/drafts.stet, `union` ends a loop, and each lateral subquery is a lookup in an index.
-// The names in warnings are grouped with the rest, since a join might compare every pair.
+data Flagged is Row { name: Text, in_warning: Bool }
+
+// Every fragment's name, and whether it's a warning or one leads to it. The names in warnings are
+// grouped with the rest, since a join might compare every pair.
+fn flagged_names() -> sql.Rows<Flagged> {
+  warned = revisions.reached_from("select name from {revisions.all_current()} c where is_warning")
+  """
+    select name, bool_or(is_warned) is true as in_warning from (
+      select name, true as is_warned from {warned} warned
+      union all select f.name, false from {access.fragments()} f
+    ) names group by name
+    """
+}
+
 fn awaiting(authorized_ids: [Int]) -> sql.Rows<Item> {
   """
-    with recursive warned (name) as (
-      select f.name from {access.fragments()} f where (
-        select r.is_warning from {fragments.standing()} r where r.fragment = f.name
-        order by r.number desc limit 1)
-      union
-      select unnest(current.includes) from warned, lateral (
-        select r.includes from {fragments.standing()} r where r.fragment = warned.name
-        order by r.number desc limit 1
-      ) current
-    ), named as (
-      select name, bool_or(is_warned) as in_warning from (
-        select name, true as is_warned from warned
-        union all select f.name, false from {access.fragments()} f
-      ) names group by name
-    )
-    select current.*, named.in_warning is true as in_warning,
+    select c.id, c.name as fragment, c.number, c.author_id, c.saved_at, c.in_warning,
       case when cardinality(approvers.ids) = 0 then 'approval' else 'renewal' end as need
-    from named, lateral (
-      select r.id, r.fragment, r.number, r.author_id, r.saved_at from {fragments.standing()} r
-      where r.fragment = named.name order by r.number desc limit 1
-    ) current, lateral (
+    from {revisions.with_current(flagged_names())} c, lateral (
       select array(
-        select a.reviewer_id from {access.approvals()} a where a.revision_id = current.id
+        select a.reviewer_id from {access.approvals()} a where a.revision_id = c.id
       ) as ids offset 0
     ) approvers
-    where cardinality(approvers.ids) = 0
-      or (named.in_warning and not approvers.ids && {authorized_ids}::bigint[])
+    where c.id is not null and (
+      cardinality(approvers.ids) = 0
+        or (c.in_warning and not approvers.ids && {authorized_ids}::bigint[]))
     """
 }
