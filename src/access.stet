@@ -97,7 +97,7 @@ fn require_among(found: List<Role>?, role: Role) {
 // Postgres lets a shared lock on a row jump the queue, so without this a busy caller could keep
 // their own removal waiting.
 //
-// So that nothing deadlocks, a request takes all of its turns before any other lock, by rising id.
+// Turns come first in the order of locks, which is at the top of src/database.stet.
 fn take_turn(edit tx: Tx, account_id: Int) {
   _ = tx.one<Int>("select 1 from pg_advisory_xact_lock(hashtextextended('account', {account_id}))")
 }

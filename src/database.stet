@@ -1,13 +1,33 @@
-// The tables, and the rules that the database keeps whichever route or program writes to it.
+// The tables, and the rules that the database keeps whichever route or program writes to it. Every
+// rule in this file is in force. Those that no longer are have moved to src/replaced_steps.stet.
+//
+// ## The order of locks
+//
+// A serializable transaction may commit on what it read earlier, after a change to that has been
+// answered. So a write locks the rows that it relies on. If one has changed, the write runs again,
+// and a change that comes later waits for it. So that nothing deadlocks, all go in this order:
+//
+// 1. Turns, by rising id: the caller's, and that of an account which they're changing.
+// 2. Accounts: the caller's, and then the one that they're changing, or a publication's approvers'.
+// 3. Dates: a reviewer's own, those that are being replaced, or a publication's approvers'.
+// 4. Fragments: the one that's being revised, or all that a publication lists.
+// 5. The manual that's being renamed or published.
+//
+// A request takes its turns and its caller's account as it's admitted (src/access.stet). What a
+// publication relies on is locked as it commits, by the two triggers under "Publications" below.
+// Only what a request changes is locked for it alone. The rest is shared, since a publication locks
+// its approvers' accounts while they may be writing too.
 import sql
 import server/db
 import server/db_rules
 import server/idempotency_sql
+import ./replaced_steps as replaced
 
 pub type Migrations {}
 
 // At startup the server runs any of these that it hasn't run before. To change a table, add a step
-// at the end, and never edit one that has run.
+// at the end, and never edit one that has run. If it replaces a rule, move the old step to
+// src/replaced_steps.stet, and give the new one all of the rule's reasons.
 pub Migrations is db.Schema {
   steps = [
     db.app_id("c01d6c7d14cde24e"),
@@ -81,6 +101,7 @@ pub Migrations is db.Schema {
           root text not null references fragment)
         """,
     ),
+    // tie_publications_to_manuals adds manual_id, and has `manual` refer to manual_name instead.
     db.step(
       "create_publication",
       """
@@ -112,13 +133,12 @@ pub Migrations is db.Schema {
       "publication",
       "revision_count = (select count(*) from used_revision where publication_id = publication.id)",
     ),
-    // Some queries find the latest revision by `latest`, and others by the highest number.
+    // `latest` numbers the next revision, and counts those that are turned down too.
     db_rules.always(
       "latest_is_highest",
       "fragment",
       "latest = (select max(r.number) from revision r where r.fragment = fragment.name)",
     ),
-    // With no gaps in the numbers, comparing each revision with the one before covers them all.
     db_rules.on_insert(
       "revision_follows_another",
       "revision",
@@ -127,18 +147,10 @@ pub Migrations is db.Schema {
           select 1 from revision r where r.fragment = new.fragment and r.number = new.number - 1)
         """,
     ),
-    db_rules.on_insert(
-      "warning_stays_marked",
-      "revision",
-      """
-        new.is_warning or not exists (
-          select 1 from revision r
-          where r.fragment = new.fragment and r.number = new.number - 1 and r.is_warning)
-        """,
-    ),
-    db.step("check_each_publication", check_each_publication),
-    db.step("anchor_each_publication", anchor_each_publication),
-    db.step("check_whole_warnings", check_whole_warnings),
+    replaced.warning_stays_marked,
+    db.step("check_each_publication", replaced.check_each_publication),
+    db.step("anchor_each_publication", replaced.anchor_each_publication),
+    db.step("check_whole_warnings", replaced.check_whole_warnings),
     // A rejection has a reason, and a withdrawal has none.
     db.step(
       "create_turndown",
@@ -168,7 +180,7 @@ pub Migrations is db.Schema {
     ),
     db.step("publish_current_revisions", publish_current_revisions),
     db.step("keep_current_mark", keep_current_mark),
-    db_rules.drop("warning_stays_marked"),
+    db_rules.drop("warning_stays_marked"),  // The replaced rule, and not the trigger of that name.
     db.step("keep_manual_names", keep_manual_names),
     db_rules.on_update("manual_name_is_final", "manual_name", "false"),
     db_rules.on_delete("manual_name_is_kept", "manual_name", "false"),
@@ -187,149 +199,48 @@ pub Migrations is db.Schema {
   ]
 }
 
-// These rules are about the moment of publishing, since dates, roles and latest revisions change
-// afterward. They see the publication's whole list at the commit, and that can't grow later. A
-// fragment that was left off the list would escape both approval and the outdated search.
-//
-// As steps of db_rules, they would have all writers of the tables that they read take turns.
-// Serializable transactions don't need that.
-const check_each_publication: Sql = """
-  create function check_publication() returns trigger language plpgsql as $$
+// ## Revisions
+
+// A new revision is marked if the current one is. One that's turned down meanwhile can only lift a
+// mark, so writers needn't take turns. Triggers run in the order of their names, so a gap in the
+// numbers is still reported as one.
+const keep_current_mark: Sql = """
+  create function check_mark() returns trigger language plpgsql as $$
   begin
-    if new.published_at <> now() then
-      raise check_violation using constraint = 'publication_is_dated_now';
-    end if;
-
-    if exists (
-      select 1 from used_revision u join revision r on r.id = u.revision_id
-      where u.publication_id = new.id and r.is_warning and not exists (
-        select 1 from authorized_period p join account a on a.id = p.reviewer_id
-        where p.reviewer_id = u.approved_by and 'reviewer' = any(a.roles)
-          and (new.published_at at time zone 'UTC')::date between p.first_day and p.last_day)
+    if (
+      select r.is_warning from revision r
+      where r.fragment = new.fragment and r.number < new.number
+        and not exists (select 1 from turndown t where t.revision_id = r.id offset 0)
+      order by r.number desc limit 1
     ) then
-      raise check_violation using constraint = 'warning_approver_is_authorized';
-    end if;
-
-    if exists (
-      select 1 from used_revision u join revision r on r.id = u.revision_id
-      join fragment f on f.name = r.fragment
-      where u.publication_id = new.id and r.number <> f.latest
-    ) then
-      raise check_violation using constraint = 'publication_uses_latest';
-    end if;
-
-    if exists (
-      with listed as (
-        select r.fragment, r.includes from used_revision u join revision r on r.id = u.revision_id
-        where u.publication_id = new.id)
-      select root from manual where name = new.manual
-      union all select unnest(includes) from listed
-      except select fragment from listed
-    ) then
-      raise check_violation using constraint = 'publication_lists_inclusions';
+      raise check_violation using constraint = 'warning_stays_marked';
     end if;
 
     return null;
   end $$;
-  create constraint trigger check_publication after insert on publication
-    deferrable initially deferred for each row execute function check_publication()
+  create constraint trigger warning_stays_marked after insert on revision
+    deferrable initially deferred
+    for each row when (not new.is_warning and new.number > 1) execute function check_mark()
   """
 
-// A serializable transaction may commit on what it read earlier, after a change to that has been
-// answered. So a publication locks the rows that it relies on as it commits. If one has changed, it
-// runs again, and a change that comes later waits for it.
+// ## Publications
+
+// The trigger check_publication, which an earlier step made, runs this for each new publication as
+// it commits. It sees the publication's whole list then, and that can't grow later. It takes locks
+// 2 to 4, and then requires these:
+// - The publication is dated now. The other rules are about the moment of publishing, since dates,
+//   roles and current revisions change afterward.
+// - Whoever is credited with a listed warning, or with anything that one leads to, is a reviewer
+//   who is authorized that day. Only those approvers are locked.
+// - Each listed revision is current, so any later ones are turned down. That's final, so it needs
+//   no lock.
+// - The list has the root, and all that a listed revision includes. A fragment that was left off
+//   would escape both approval and the outdated search.
 //
-// Accounts come first, since a writer locks their account before the fragment. Triggers run in the
-// order of their names, so all of this is before check_publication.
-const anchor_each_publication: Sql = """
-  create function anchor_publication() returns trigger language plpgsql as $$
-  declare
-    approver_ids bigint[] := array(
-      select distinct u.approved_by from used_revision u join revision r on r.id = u.revision_id
-      where u.publication_id = new.id and r.is_warning);
-  begin
-    perform from account where id = any(approver_ids) for share;
-    perform from authorized_period where reviewer_id = any(approver_ids) for share;
-    perform from used_revision u join revision r on r.id = u.revision_id
-      join fragment f on f.name = r.fragment
-      where u.publication_id = new.id for share of f;
-    return null;
-  end $$;
-  create constraint trigger anchor_publication after insert on publication
-    deferrable initially deferred for each row execute function anchor_publication()
-  """
-
-// This replaces both functions above, and their reasons still hold. The approvers that it locks and
-// checks are those of the listed warnings and of all that they lead to. One function does both, so
-// that the inclusions are followed once. They're looked up in JSON objects, since a join might
-// scan the whole list at each level.
-const check_whole_warnings: Sql = """
-  drop trigger anchor_publication on publication;
-  drop function anchor_publication();
-  create or replace function check_publication() returns trigger language plpgsql as $$
-  declare
-    includes_of jsonb;
-    approver_of jsonb;
-    warnings text[];
-    approver_ids bigint[];
-  begin
-    select jsonb_object_agg(r.fragment, r.includes::text), jsonb_object_agg(r.fragment, u.approved_by),
-      array_agg(r.fragment) filter (where r.is_warning)
-    into includes_of, approver_of, warnings
-    from used_revision u join revision r on r.id = u.revision_id where u.publication_id = new.id;
-
-    approver_ids := array(
-      with recursive in_warning (name) as (
-        select unnest(warnings)
-        union
-        select unnest((includes_of ->> name)::text[]) from in_warning)
-      select distinct (approver_of -> name)::bigint from in_warning where approver_of ? name);
-
-    perform from account where id = any(approver_ids) for share;
-    perform from authorized_period where reviewer_id = any(approver_ids) for share;
-    perform from used_revision u join revision r on r.id = u.revision_id
-      join fragment f on f.name = r.fragment
-      where u.publication_id = new.id for share of f;
-
-    if new.published_at <> now() then
-      raise check_violation using constraint = 'publication_is_dated_now';
-    end if;
-
-    if exists (
-      select 1 from unnest(approver_ids) approver_id where not exists (
-        select 1 from authorized_period p join account a on a.id = p.reviewer_id
-        where p.reviewer_id = approver_id and 'reviewer' = any(a.roles)
-          and (new.published_at at time zone 'UTC')::date between p.first_day and p.last_day)
-    ) then
-      raise check_violation using constraint = 'warning_approver_is_authorized';
-    end if;
-
-    if exists (
-      select 1 from used_revision u join revision r on r.id = u.revision_id
-      join fragment f on f.name = r.fragment
-      where u.publication_id = new.id and r.number <> f.latest
-    ) then
-      raise check_violation using constraint = 'publication_uses_latest';
-    end if;
-
-    if exists (
-      with listed as (
-        select r.fragment, r.includes from used_revision u join revision r on r.id = u.revision_id
-        where u.publication_id = new.id)
-      select root from manual where name = new.manual
-      union all select unnest(includes) from listed
-      except select fragment from listed
-    ) then
-      raise check_violation using constraint = 'publication_lists_inclusions';
-    end if;
-
-    return null;
-  end $$
-  """
-
-// This replaces check_publication again, so that a listed revision may have later ones if they're
-// all turned down. That's final, so it needs no lock. src/fragments.stet explains the settings and
-// `offset 0`.
+// As steps of db_rules, these would have all writers of the tables that they read take turns, which
+// serializable transactions don't need. One function both locks and checks, so that the inclusions
+// are followed once. They're looked up in JSON objects, since a join might scan the whole list at
+// each level. src/revisions.stet explains the settings and `offset 0`.
 const publish_current_revisions: Sql = """
   create or replace function check_publication() returns trigger language plpgsql
     set jit = off set enable_seqscan = off as $$
@@ -397,27 +308,24 @@ const publish_current_revisions: Sql = """
   end $$
   """
 
-// This replaces the rule warning_stays_marked, and passes over revisions that are turned down. One
-// that's turned down meanwhile can only lift a mark, so writers needn't take turns. Triggers run in
-// the order of their names, so a gap in the numbers is still reported as one.
-const keep_current_mark: Sql = """
-  create function check_mark() returns trigger language plpgsql as $$
+// A new publication has its manual's present name. Triggers run in the order of their names, so
+// this takes lock 5 after check_publication has taken the others. That matters when an approver is
+// renaming the manual.
+const publish_under_present_name: Sql = """
+  create function check_publication_name() returns trigger language plpgsql as $$
   begin
-    if (
-      select r.is_warning from revision r
-      where r.fragment = new.fragment and r.number < new.number
-        and not exists (select 1 from turndown t where t.revision_id = r.id offset 0)
-      order by r.number desc limit 1
-    ) then
-      raise check_violation using constraint = 'warning_stays_marked';
+    perform from manual where id = new.manual_id and name = new.manual for share;
+    if not found then
+      raise check_violation using constraint = 'publication_has_present_name';
     end if;
 
     return null;
   end $$;
-  create constraint trigger warning_stays_marked after insert on revision
-    deferrable initially deferred
-    for each row when (not new.is_warning and new.number > 1) execute function check_mark()
+  create constraint trigger check_publication_name after insert on publication
+    deferrable initially deferred for each row execute function check_publication_name()
   """
+
+// ## Manuals' names
 
 // manual_name has every name that a manual has or once had, and manual.name is its present one.
 //
@@ -465,23 +373,6 @@ const tie_publications_to_manuals: Sql = """
   end $$;
   create trigger find_manual before insert on publication
     for each row execute function find_manual()
-  """
-
-// A publication also relies on its manual's name, so it locks that as it commits. Triggers run in
-// the order of their names, so this follows check_publication's locks on the approvers' accounts.
-// One of them may be renaming the manual, and locks their account first too.
-const publish_under_present_name: Sql = """
-  create function check_publication_name() returns trigger language plpgsql as $$
-  begin
-    perform from manual where id = new.manual_id and name = new.manual for share;
-    if not found then
-      raise check_violation using constraint = 'publication_has_present_name';
-    end if;
-
-    return null;
-  end $$;
-  create constraint trigger check_publication_name after insert on publication
-    deferrable initially deferred for each row execute function check_publication_name()
   """
 
 // Each change of a manual's name adds a row, so their count goes up as it commits. The highest id
