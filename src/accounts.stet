@@ -49,7 +49,7 @@ fn refuse_first_admin(id: Int) {
 data NewRoles is Json { roles: Set<Role> }
 
 fn set_roles(admin: AccountAdmin, edit tx: Tx, new: NewRoles) -> Account {
-  refuse_first_admin(admin.account_id)
+  refuse_first_admin(admin.target_id)
   error.found(tx.execute_one<Account>("""
     update {access.edit_account(admin)} set roles = {new.roles}::text[]
     returning id, name, roles
@@ -58,13 +58,13 @@ fn set_roles(admin: AccountAdmin, edit tx: Tx, new: NewRoles) -> Account {
 
 // The account's last token stops working.
 fn replace_token(admin: AccountAdmin, edit tx: Tx, _: NoBody) -> http.Response {
-  refuse_first_admin(admin.account_id)
+  refuse_first_admin(admin.target_id)
   token = auth.new_token()
   tx.must_change("update {access.edit_account(admin)} set token_hash = {token.hash}")
   http.json_with_token(201, "token", token)
 }
 
 fn revoke_token(admin: AccountAdmin, edit tx: Tx, _: NoBody) {
-  refuse_first_admin(admin.account_id)
+  refuse_first_admin(admin.target_id)
   tx.must_change("update {access.edit_account(admin)} set token_hash = null")
 }

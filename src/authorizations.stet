@@ -34,7 +34,7 @@ data PeriodRow is Row { reviewer_id: Int, period: Period }
 
 // Replaces all of the account's periods, so that one call can extend, shorten or withdraw them.
 fn set_authorization(admin: AccountAdmin, edit tx: Tx, new: Authorization) {
-  id = admin.account_id
+  id = admin.target_id
   require_account(edit tx, id)
   for period in new.periods {
     error.check(period.first_day <= period.last_day, "a period can't end before it begins")

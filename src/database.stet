@@ -13,8 +13,8 @@
 // 4. Fragments: the one that's being revised, or all that a publication lists.
 // 5. The manual that's being renamed or published.
 //
-// A request takes its turns and its caller's account as it's admitted (src/access.stet). What a
-// publication relies on is locked as it commits, by the two triggers under "Publications" below.
+// A request takes its turns and its caller's account as it's admitted (src/access/locks.stet).
+// What a publication relies on is locked as it commits, by the two triggers under "Publications".
 // Only what a request changes is locked for it alone. The rest is shared, since a publication locks
 // its approvers' accounts while they may be writing too.
 import sql

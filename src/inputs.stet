@@ -24,7 +24,7 @@ pub NoBody is http.Input {
 // ## Options
 
 // All that a route takes in its query string. The library would ignore any other name, so each
-// caller in src/access.stet refuses those as it's admitted.
+// caller in src/access/callers.stet refuses those as it's admitted.
 pub trait Options { const names: List<Text> }
 
 pub type NoOptions {}
