@@ -3,7 +3,7 @@
 import error
 import json { Json }
 import sql { Row }
-import server/db { Page, PageRequest, Tx }
+import server/db { Page, Tx }
 import server/http { Created }
 import server/owned
 import server/row
@@ -12,6 +12,7 @@ import server/verbs { Verbs }
 import ./access { Bearer, Manuals, Reader, Writer }
 import ./drafts
 import ./inputs { Paging }
+import ./paging
 import ./release { Problems }
 import ./syntax { Name }
 
@@ -39,37 +40,8 @@ pub fn owner_of(edit tx: Tx, name: Name) -> Id<Manuals>? {
 
 fn name_taken() -> error.Error { error.conflict("a manual has that name", code: "name_taken") }
 
-// Like `tx.page`, for an order that goes by manuals' names. A rename could carry a row past the
-// reader, so `next` begins with how many there have been, and a later page fails with 409 if there
-// are more. A `next` with no count is from an earlier build, and is good if there have been none.
-pub inline fn page_by_name<R: Row + Owned>(
-  edit tx: Tx,
-  rows: any sql.Readable,
-  order: sql.Order<R>,
-  wanted: PageRequest,
-) -> Page<R> {
-  renames = row.required(tx.one<Int>("select count(*) from {access.manual_renames()}"))
-  (renames_before, after) = match wanted.after {
-    some(next) => split_count(next)
-    none => (renames, none)
-  }
-
-  page = tx.page<R>(rows, order, PageRequest { after, limit: wanted.limit })
-  if renames != renames_before {
-    fail error.conflict("a manual has been renamed, so start again", code: "list_changed")
-  }
-
-  Page { items: page.items, next: page.next.map(place => "{renames}.{place}") }
-}
-
-// What isn't a count is left for `tx.page` to refuse.
-fn split_count(next: Str) -> (Int, Text?) {
-  (first, rest) = next.cut('.')
-  if first.to_int() is some(count) and rest is some(place) { (count, place) } else { (0, next) }
-}
-
-fn list_manuals(_: Reader<Paging>, edit tx: Tx, paging: owned.Wanted<100>) -> Page<Manual> {
-  page_by_name<Manual>(edit tx, access.manuals(), "name", paging.page())
+fn list_manuals(_: Reader<Paging>, edit tx: Tx, wanted: owned.Wanted<100>) -> Page<Manual> {
+  paging.by_manual_name<Manual>(edit tx, access.manuals(), "name", wanted.page())
 }
 
 fn show_manual(_: Reader, edit tx: Tx, name: Name) -> Manual { find(edit tx, name) }

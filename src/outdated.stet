@@ -8,7 +8,7 @@ import server/owned
 import server/verbs { Verbs }
 import ./access { Bearer, Reader }
 import ./inputs { Options, Paging }
-import ./manuals
+import ./paging
 import ./revisions { Named }
 import ./syntax { Name }
 
@@ -26,7 +26,7 @@ fn list_outdated(
   edit tx: Tx,
   name: Name,
   filter: Filter,
-  paging: owned.Wanted<100>,
+  wanted: owned.Wanted<100>,
 ) -> Page<Carrier> {
   // If it has none, it was never approved or published, and no row matches.
   current = revisions.current(edit tx, name).number
@@ -43,7 +43,7 @@ fn list_outdated(
     where r.fragment = {name} and (r.number < {current} or p.id = any({with_older_parts}))
     """
   if not filter.include_superseded { carriers = carriers.where("not is_superseded") }
-  manuals.page_by_name<Carrier>(edit tx, carriers, "manual, publication", paging.page())
+  paging.by_manual_name<Carrier>(edit tx, carriers, "manual, publication", wanted.page())
 }
 
 // Returns the ids of the publications that have an older revision of something that this revision
