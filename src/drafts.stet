@@ -1,19 +1,17 @@
-// Reads a manual as it stands now: the current revision of each fragment that its root leads to.
+// Reads a draft, which is a whole manual as it stands now: the current revision of each fragment
+// that its root leads to.
 import error
 import sql { Row }
 import server/db { Tx }
 import server/http
 import ./access
-import ./assembly
 import ./authorizations
-import ./release { Draft, Part, Release }
+import ./release { Draft, Part }
 import ./revisions
 import ./syntax { Name }
 
 // These bound the memory and the work of one request. Nesting has no limit of its own.
 pub data Limits { fragments: Int = 10_000, bytes: Int = 8_000_000 }
-
-const max_text_bytes = 8_000_000
 
 // For routes that load a draft, since the largest takes more than a request's usual share.
 pub const route_options = http.Options { cpu: 5s }
@@ -37,14 +35,6 @@ pub fn load(edit tx: Tx, root: Name, limits: Limits = Limits {}) -> Draft {
 
   roster = authorizations.roster_of(edit tx, approver_ids.keys())
   Draft(root, parts, roster, authorizations.today(edit tx))
-}
-
-// Fails with 409 if it's over the limit, which it can be even if its fragments aren't.
-pub fn text_of(checked: Release) -> Text {
-  assembly.assemble(checked, max_text_bytes) else fail error.conflict(
-    "the manual's text would have over {max_text_bytes} bytes",
-    code: "too_large",
-  )
 }
 
 data PartRow is Row {

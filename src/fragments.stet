@@ -14,7 +14,7 @@ import ./inputs { Paging }
 import ./revisions
 import ./syntax { Name }
 
-const max_text_bytes = 200_000
+const max_revision_bytes = 200_000
 
 pub fn add_routes(edit router: http.Router<Bearer>) {
   router.read("GET /fragments", list_fragments)
@@ -23,7 +23,7 @@ pub fn add_routes(edit router: http.Router<Bearer>) {
   router.read("GET /fragments/:name/revisions/:number", show_revision)
 
   // JSON may take six bytes to escape one.
-  router.with(http.Options { max_body: 6 * max_text_bytes + 1000 }, group => {
+  router.with(http.Options { max_body: 6 * max_revision_bytes + 1000 }, group => {
     group.change("POST /fragments", add_fragment)
     group.change("POST /fragments/:name/revisions", add_revision)
   })
@@ -127,7 +127,7 @@ fn show_revision(_: Reader, name: Name, number: Int) -> Revision {
 
 // ## Writing
 
-type FragmentText = Text where 1 <= it.size <= max_text_bytes
+type FragmentText = Text where 1 <= it.size <= max_revision_bytes
 
 data NewFragment is Json { name: Name, is_warning: Bool, text: FragmentText }
 

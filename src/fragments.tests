@@ -40,7 +40,7 @@ test "a bad revision is refused, and uses up no number" {
     expect ann.client.post("/fragments", again.replace("intro", "In tro")).status() == 400
     expect ann.client.post("/fragments/other/revisions", `{"text":"Hi."}`).status() == 404
     expect admin().post("/fragments/intro/revisions", `{"text":"Hi."}`).status() == 403
-    for text in ["", `{{hot}`, `\u0000`, "x".repeat(max_text_bytes + 1)] {
+    for text in ["", `{{hot}`, `\u0000`, "x".repeat(max_revision_bytes + 1)] {
       expect ann.client.post("/fragments/intro/revisions", `{"text":"` + text + `"}`).status()
         == 400
     }

@@ -10,10 +10,8 @@ import server/row
 import server/row_ids { Id }
 import server/verbs { Verbs }
 import ./access { Bearer, Manuals, Reader, Writer }
-import ./drafts
 import ./inputs { Paging }
 import ./paging
-import ./release { Problems }
 import ./syntax { Name }
 
 pub fn add_routes(edit router: http.Router<Bearer>) {
@@ -21,9 +19,6 @@ pub fn add_routes(edit router: http.Router<Bearer>) {
   router.query("GET /manuals/:name", show_manual)
   router.change("POST /manuals", add_manual)
   router.change("PUT /manuals/:name/name", rename_manual)
-  router.with(drafts.route_options, group => {
-    group.query("GET /manuals/:name/problems", show_problems)
-  })
 }
 
 pub data Manual is Json, Row { id: Id<Manuals>, name: Name, root: Name }
@@ -45,16 +40,6 @@ fn list_manuals(_: Reader<Paging>, edit tx: Tx, wanted: owned.Wanted<100>) -> Pa
 }
 
 fn show_manual(_: Reader, edit tx: Tx, name: Name) -> Manual { find(edit tx, name) }
-
-// What would stop the manual from being published now. If that's its size, this fails as publishing
-// would.
-fn show_problems(_: Reader, edit tx: Tx, name: Name) -> Problems {
-  root = find(edit tx, name).root
-  draft = drafts.load(edit tx, root)
-  checked = draft.release() catch problems { return problems }
-  _ = drafts.text_of(checked)
-  Problems { missing: [], circular: [], unapproved: [], unauthorized_warnings: [] }
-}
 
 data NewManual is Json { name: Name, root: Name }
 

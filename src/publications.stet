@@ -11,16 +11,18 @@ import server/row
 import server/row_ids { Id }
 import server/verbs { Verbs }
 import ./access { Admin, Bearer, Publications, Reader }
+import ./assembly
 import ./drafts
 import ./inputs { NoBody, Paging }
 import ./manuals
 import ./refusals
-import ./release { Release }
+import ./release { Problems, Release }
 import ./syntax { Name }
 
 pub fn add_routes(edit router: http.Router<Bearer>) {
   router.query("GET /manuals/:name/publications", list_publications)
   router.with(drafts.route_options, group => {
+    group.query("GET /manuals/:name/problems", show_problems)
     group.change("POST /manuals/:name/publications", publish)
     group.query("GET /manuals/:name/publications/:number", show_publication)
     group.read("GET /manuals/:name/publications/:number/text", show_text)
@@ -47,38 +49,61 @@ fn publications_of(name: Name) -> sql.Rows<Publications> {
 
 // ## Publishing
 
+// A manual's text can be over this even if its fragments are within their own limit.
+const max_assembled_bytes = 8_000_000
+
+// A manual that has passed every check, and only needs saving.
+type Ready { release: Release, text: Text }
+  claim @text == assembly.full_text(@release, @release.draft.root)
+
+// Does all of publishing but the save. Fails with the manual's Problems if it has any, with 404 if
+// there's no such manual, and with 409 if it's too large.
+fn prepare(edit tx: Tx, name: Name) -> Ready {
+  root = manuals.find(edit tx, name).root
+  checked = drafts.load(edit tx, root).release()
+  text = assembly.assemble(checked, max_assembled_bytes) else fail error.conflict(
+    "the manual's text would have over {max_assembled_bytes} bytes",
+    code: "too_large",
+  )
+
+  Ready { release: checked, text }
+}
+
+// A dry run of publishing.
+fn show_problems(_: Reader, edit tx: Tx, name: Name) -> Problems {
+  _ = prepare(edit tx, name) catch Problems(problems) { return problems }
+  release.no_problems
+}
+
 // The checks and the save are one serializable transaction, so what's saved is what was checked.
 fn publish(admin: Admin, edit tx: Tx, name: Name, _: NoBody) -> Created<Summary> {
   // What's saved under the manual's name is the draft that was read for its root.
   claim before save(_, _, manual, saved) {
     manual == name
       and last drafts.load(_, top, _) returned loaded
-      and identical(saved.draft, loaded)
+      and identical(saved.release.draft, loaded)
       and last manuals.find(_, name) returned found
       and found.root == top
   }
 
-  root = manuals.find(edit tx, name).root
-  draft = drafts.load(edit tx, root)
-  checked = draft.release() catch problems { fail refusals.unpublishable(problems) }
-  Created(save(admin, edit tx, name, checked))
+  ready = prepare(edit tx, name) catch Problems(problems) { fail refusals.unpublishable(problems) }
+  Created(save(admin, edit tx, name, ready))
 }
 
 data UsedRow is Row { publication_id: Id<Publications>, revision_id: Int, approved_by: Int }
 
-fn save(admin: Admin, edit tx: Tx, manual: Name, checked: Release) -> Summary {
-  text = drafts.text_of(checked)
+fn save(admin: Admin, edit tx: Tx, manual: Name, ready: Ready) -> Summary {
   number =
     1 + row.required(tx.one<Int>("select coalesce(max(number), 0) from {publications_of(manual)}"))
-  draft = checked.draft
+  draft = ready.release.draft
 
   // If another publication has taken the number since, `on conflict` has this serializable
   // transaction run again, where a plain insert could fail as a duplicate. It names no key, since
   // the number is in two.
   saved = row.required(tx.execute_one<Summary>("""
-    insert into {access.edit_publications(admin, checked)}
+    insert into {access.edit_publications(admin, ready.release)}
       (manual, number, published_by, revision_count, text)
-    values ({manual}, {number}, {admin.id}, {draft.parts.size}, {text})
+    values ({manual}, {number}, {admin.id}, {draft.parts.size}, {ready.text})
     on conflict do nothing returning {summary_columns}
     """))
 

@@ -116,6 +116,13 @@ pub data Problems is Json {
   unauthorized_warnings: List<Name>,
 }
 
+pub const no_problems = Problems {
+  missing: [],
+  circular: [],
+  unapproved: [],
+  unauthorized_warnings: [],
+}
+
 pub fn Problems.is_empty(self) -> Bool {
   @missing.is_empty()
     and @circular.is_empty()
