@@ -1,5 +1,5 @@
 #!/usr/bin/env python3
-"""Withdraws a draft of each part of the deepest warning, and then has them all await renewal.
+"""Withdraws a new revision of each part of the deepest warning, and then has them all await renewal.
 
 It takes two minutes, so the gate leaves it out. After `stet build`, run it from the project's top:
 DATA=$(mktemp -d) PORT=8099 PROGRAM=tmp/main kit/bin/with-database slow/longest_queue.py
@@ -23,7 +23,7 @@ def whole_queue():
 
 
 def longest_queue(team):
-    def draft_and_withdraw(name):
+    def revise_and_withdraw(name):
         promptly(call, team.writer, "POST", f"/fragments/{name}/revisions", {"text": "500 V"}, 201)
         promptly(call, team.writer, "POST", f"/fragments/{name}/revisions/2/withdrawal", None, 201)
 
@@ -32,7 +32,7 @@ def longest_queue(team):
     chain = {outer: include(inner) for outer, inner in zip(names, names[1:])}
     team.add_manual(root, chain | {last: "50 V"}, marks_all=False)
     with ThreadPoolExecutor(4) as pool:
-        list(pool.map(draft_and_withdraw, names))
+        list(pool.map(revise_and_withdraw, names))
 
     published = promptly(publish, root)
     assert published["text"] == "50 V"

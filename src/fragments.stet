@@ -142,7 +142,7 @@ fn add_fragment(writer: Writer, edit tx: Tx, new: NewFragment) -> Created<Revisi
 }
 
 // Without `is_warning`, it has the last revision's mark. That's so even if that one was turned
-// down, so that a corrected draft doesn't lose it.
+// down, so that its correction doesn't lose it.
 data NewRevision is Json { is_warning: Bool? = none, text: FragmentText }
 
 fn add_revision(writer: Writer, edit tx: Tx, name: Name, new: NewRevision) -> Created<Revision> {

@@ -46,7 +46,7 @@ fn set_up_team(name: Str) -> Customer {
   add_manual(writer, "{name}-old", name)
   expect team.rename(writer.client, "{name}-old", "{name}-new").status() == 200
 
-  write_fragment(writer, "{name}-draft", "Draft, says {name}.")
+  write_fragment(writer, "{name}-pending", "Pending, says {name}.")
   queued = reader.client.get("/review-queue?limit=1").text_at("next")
   expect reader.client.get("/review-queue?limit=1&after={queued}").status() == 200
 

@@ -479,7 +479,12 @@ fn reviewed(
   :write(Edit { author, fragment, includes, mark, is_reviewed: true })
 }
 
-fn drafted(author: Member, fragment: Fragment, includes: Inclusions, mark: Bool? = none) -> Action {
+fn unreviewed(
+  author: Member,
+  fragment: Fragment,
+  includes: Inclusions,
+  mark: Bool? = none,
+) -> Action {
   :write(Edit { author, fragment, includes, mark, is_reviewed: false })
 }
 
@@ -620,36 +625,36 @@ test "every inclusion and every period counts, and the earliest approval is the 
   })
 }
 
-test "a draft that's turned down blocks nothing, and hides no older part of a warning" {
+test "a revision that's turned down blocks nothing, and hides no older part of a warning" {
   set_time_limit(5m)
   (turned_down, changed) =
     (each(Fragment.c, Fragment.d, Fragment.e), each(Fragment.c, Fragment.d, Fragment.e))
   with_server(() => {
     expect compare(
       nest_in_warning() + [
-        (drafted(:ann, turned_down, []), :kettle),  // Refused. The draft leads to nothing.
+        (unreviewed(:ann, turned_down, []), :kettle),  // Refused. It leads to nothing.
         (:reject(:bo, turned_down, 0), :kettle),
         (reviewed(:cy, changed, []), :toaster),  // The kettle is now outdated.
-        (drafted(:ann, turned_down, [:a]), :toaster),
+        (unreviewed(:ann, turned_down, [:a]), :toaster),
         (:withdraw(:ann, turned_down, 0), :toaster),
       ]
     )[Int(Manual.kettle)] == 3
   })
 }
 
-test "drafts are turned down in any order, and their marks go with them" {
+test "pending revisions are turned down in any order, and their marks go with them" {
   set_time_limit(5m)
   fragment: Fragment = each(:c, :d, :e)  // Unmarked, marked and new.
   (first, second): (Age, Age) = each((0, 1), (1, 0))
   with_server(() => {
     _ = compare([
       (reviewed(:bo, :b, [:c, :e]), :toaster),
-      (drafted(:ann, fragment, [], mark: true), :toaster),
-      (drafted(:cy, fragment, []), :toaster),
+      (unreviewed(:ann, fragment, [], mark: true), :toaster),
+      (unreviewed(:cy, fragment, []), :toaster),
       (:reject(:bo, fragment, first), :toaster),
-      (drafted(:ann, fragment, [], mark: false), :toaster),  // Refused, for the other draft's mark.
+      (unreviewed(:ann, fragment, [], mark: false), :toaster),  // Refused, for the other's mark.
       (:reject(:bo, fragment, second), :toaster),
-      (drafted(:ann, fragment, []), :toaster),  // It's still marked.
+      (unreviewed(:ann, fragment, []), :toaster),  // It's still marked.
       (:withdraw(:ann, fragment, 0), :toaster),
       (reviewed(:ann, fragment, [], mark: false), :toaster),
     ])

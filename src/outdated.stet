@@ -52,7 +52,7 @@ fn list_outdated(
 // One walk down today's inclusions does for every publication that carries the warning. It follows
 // the same inclusions as that publication did, until the first fragment that has changed since, and
 // finding that one is enough. For the same reason it can stop at a revision that was never
-// published, so drafts that are over a manual's limits add no work.
+// published, so new revisions that are over a manual's limits add no work.
 fn publications_with_older_parts(edit tx: Tx, name: Name, number: Int?) -> List<Int> {
   included: sql.Rows<Named> = """
     select unnest(r.includes) as name from {access.revisions()} r

@@ -111,7 +111,7 @@ fn revision_searches(edit tx: Tx) -> Int {
 }
 
 // No limit bounds those, until they're published.
-test "the search doesn't follow drafts that were never published" {
+test "the search doesn't follow revisions that were never published" {
   with_server(() => {
     ann = add_person("ann", [:writer])
     write_fragment(ann, "hot", `{{f0}}`, is_warning: true)

@@ -401,7 +401,7 @@ test "a publication that's held up while another is made doesn't take its number
 // ## Deadlocks
 
 // Two people who hold every role. Each alone has approved one part of the manual "hot", which is a
-// warning, and each has a draft that's named after them.
+// warning, and each has a pending fragment that's named after them.
 pub fn set_up_colleagues() -> List<Person> {
   (ann, names) = (add_person("ann", [:writer]), ["eve", "ada"])
   colleagues = List.filled_by(2, at => add_person(names[at], [:writer, :reviewer, :admin]))
@@ -410,7 +410,7 @@ pub fn set_up_colleagues() -> List<Person> {
   for at, person in colleagues {
     authorize(person, "2027-01-01", "2027-12-31")
     approve(person, ["hot", "degrees"][at], 1)
-    write_fragment(person, "draft-{person.id}", "Draft.")
+    write_fragment(person, "pending-{person.id}", "Pending.")
   }
 
   add_manual(ann, "hot", "hot")
@@ -421,7 +421,7 @@ pub fn set_up_colleagues() -> List<Person> {
 pub fn aim_write(at: Size, caller: Person, other: Person) -> Call {
   (method, pattern, body) = writes[at]
   author = if pattern.ends_with("/withdrawal") { caller } else { other }
-  name = if pattern.contains(":number") { "draft-{author.id}" } else { "hot" }
+  name = if pattern.contains(":number") { "pending-{author.id}" } else { "hot" }
   path = pattern.replace(":id", "{other.id}").replace(":name", name).replace(":number", "1")
   caller.client.new_request(method, path, body)
 }

@@ -1,4 +1,4 @@
-// One story, in which drafts of a drill's manual are queued, turned down and approved.
+// One story, in which revisions in a drill's manual are queued, turned down and approved.
 import json
 import keys
 import server/scenarios { Reply }
@@ -13,7 +13,7 @@ with Keys, keys.KeyChecks = test_keys()
 // A writer, two reviewers, and someone who is both.
 type Story { w: Person, r1: Person, r2: Person, b: Person }
 
-test "drafts of a drill's manual are queued, turned down and approved" {
+test "revisions in a drill's manual are queued, turned down and approved" {
   with_server(() => {
     story = Story {
       w: add_person("w", [:writer]),
@@ -26,7 +26,7 @@ test "drafts of a drill's manual are queued, turned down and approved" {
     story.publish_first_edition()
     story.reject_a_wrong_figure()
     story.try_to_undo_verdicts()
-    story.withdraw_around_a_pending_draft()
+    story.withdraw_around_a_pending_revision()
     story.renew_a_lapsed_approval()
     story.reject_an_only_revision()
     story.undo_a_mark()
@@ -87,7 +87,7 @@ fn Story.try_to_undo_verdicts(self) {
   expect give(@r2, :rejection, "volts", 9).status() == 404
 }
 
-fn Story.withdraw_around_a_pending_draft(self) {
+fn Story.withdraw_around_a_pending_revision(self) {
   revise(@w, "volts", "48")
   revise(@w, "volts", `{{rating}}`)
   withdraw(@w, "volts", 4)
