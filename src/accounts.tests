@@ -2,7 +2,7 @@ import keys
 import tasks
 import server/scenarios { anonymous, wait }
 import server/two_worlds
-import ./team { add_person, admin, error_of, test_keys, with_server, with_token }
+import ./team { add_person, admin, error_of, publish, test_keys, with_server, with_token }
 
 with scenarios
 with Keys, keys.KeyChecks = test_keys()
@@ -64,7 +64,7 @@ test "no reply to anyone else depends on a person's token" {
     team.revise(ann, "hot", "Cold!")
     team.reject(bo, "hot", 2)
     team.add_manual(ann, "kettle", "hot")
-    expect admin().post("/manuals/kettle/publications", "").status() == 201
+    expect publish("kettle").status() == 201
 
     _ = worlds.secretly(
       owner: ann.client,

@@ -2,8 +2,8 @@ import keys
 import server/scenarios { Reply }
 import server/test_db
 import ./team {
-  add_manual, add_person, add_reviewer, admin, approve, error_of, revise, test_keys, with_server,
-  write_fragment,
+  add_manual, add_person, add_reviewer, admin, approve, error_of, publish, revise,
+  revision_searches, test_keys, with_server, write_fragment,
 }
 
 with scenarios
@@ -52,19 +52,14 @@ test "a manual that's over a limit is refused, and never cut short" {
 fn searches_to_refuse(limits: Limits) -> Int {
   with db.Pool = db.new_pool(), db.Db = test_db.of_scene() {
     db.snapshot(tx => {
-      before = searches_so_far(edit tx)
+      before = revision_searches(edit tx)
       _ = load(edit tx, "f0", limits) catch error.Error { status: 409, .. } {
-        return searches_so_far(edit tx) - before
+        return revision_searches(edit tx) - before
       }
 
       panic("the manual is over the limits")
     })
   }
-}
-
-fn searches_so_far(edit tx: Tx) -> Int {
-  tx.one<Int>("select seq_scan + idx_scan from pg_stat_xact_user_tables where relname = 'revision'")
-    else panic("there's a table of revisions")
 }
 
 fn include(at: Int) -> Text { `{{` + "f{at}" + `}}` }
@@ -112,8 +107,6 @@ test "whatever a manual's shape, the work of refusing it is bounded by the limit
 
 const no_problems: Str = `{"missing":[],"circular":[],"unapproved":[],"unauthorized_warnings":[]}`
 
-fn publish() -> Reply { admin().post("/manuals/kettle/publications", "") }
-
 test "asking for the problems of a manual whose text is too large gets publishing's refusal" {
   with_server(() => {
     (w, r) = (add_person("w", [:writer]), add_reviewer("r"))
@@ -126,12 +119,12 @@ test "asking for the problems of a manual whose text is too large gets publishin
 
     approve(r, "huge", 1)
     expect error_of(admin().get("/manuals/kettle/problems")) == "409 too_large"
-    expect error_of(publish()) == "409 too_large"
+    expect error_of(publish("kettle")) == "409 too_large"
 
     revise(w, "huge", `{{slab}}`.repeat(40))
     approve(r, "huge", 2)
     expect problems() == no_problems
-    expect publish().status() == 201
+    expect publish("kettle").status() == 201
     expect test_db.rows("select octet_length(text) from publication") == [[some("8000000")]]
   })
 }
@@ -161,7 +154,7 @@ test "a manual's problems say what publishing it would, on either side of the li
     if flaw == :unauthorized { team.set_roles(rex, []) }
     add_manual(ann, "kettle", "body")
 
-    (asked, published) = (admin().get("/manuals/kettle/problems"), publish())
+    (asked, published) = (admin().get("/manuals/kettle/problems"), publish("kettle"))
     expect (asked.body == no_problems) == (published.status() == 201)
     if flaw != :sound {
       expect asked.status() == 200 and asked.body == published.json_at("problems")

@@ -2,8 +2,8 @@
 import keys
 import server/scenarios
 import ./team {
-  Person, add_manual, add_person, add_reviewer, admin, approve, error_of, give, queue_of, rename,
-  test_keys, with_server, write_fragment,
+  Person, add_manual, add_person, add_reviewer, admin, approve, error_of, give, outdated, publish,
+  queue_of, rename, test_keys, with_server, write_fragment,
 }
 
 with scenarios
@@ -43,7 +43,7 @@ fn Story.publish_after_the_approver_is_signed_out(self) {
   add_manual(@w, "iron", "hot")
   expect admin().delete("/accounts/{@n.id}/token").status() == 204
   expect queue_of(@w).is_empty()
-  expect admin().post("/manuals/iron/publications", "").int_at("number") == 1
+  expect publish("iron").int_at("number") == 1
 
   published = @w.client.get("/manuals/iron/publications/1")
   expect published.text_at("revisions.0.fragment") == "hot"
@@ -54,7 +54,7 @@ fn Story.publish_braces_as_words(self) {
   write_fragment(@w, "help", `Type {{{{hot}} or {hot}}.`)
   approve(@r, "help", 1)
   add_manual(@w, "guide", "help")
-  expect admin().post("/manuals/guide/publications", "").status() == 201
+  expect publish("guide").status() == 201
 
   published = @w.client.get("/manuals/guide/publications/1")
   expect published.text_at("text") == `Type {{hot}} or {hot}}.`
@@ -71,12 +71,11 @@ fn Story.repeat_a_revision(self) {
 
   expect error_of(client.post(path, `{"text":"Cold."}`)) == "409 key_reused"
   expect @w.client.get(path).int_at("items.size") == 2
-  expect @w.client.get("/fragments/hot/outdated").json_at("items")
-    == `[{"manual":"iron","publication":1,"revision":1,"is_superseded":false}]`
+  expect outdated("hot") == ["iron/1:1"]
 }
 
 fn Story.rename_between_pages(self) {
-  expect admin().post("/manuals/guide/publications", "").status() == 201
+  expect publish("guide").status() == 201
   second_pages = ["/fragments", "/manuals/guide/publications", "/manuals"].map(path => {
     "{path}?limit=1&after={@w.client.get("{path}?limit=1").text_at("next")}"
   })

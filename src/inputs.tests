@@ -3,7 +3,8 @@ import keys
 import server/scenarios { Call, TestClient, anonymous, served_routes }
 import ./races { aim_write, saved_rows, set_up_colleagues, writes }
 import ./team {
-  add_manual, add_person, add_reviewer, admin, revise, test_keys, with_server, write_fragment,
+  add_manual, add_person, add_reviewer, admin, publish, revise, test_keys, with_server,
+  write_fragment,
 }
 
 with scenarios
@@ -33,7 +34,7 @@ test "a no doesn't approve, and a dry run doesn't publish" {
     }
 
     expect admin().get(publications).json_at("items") == "[]"
-    expect admin().post(publications, "").int_at("number") == 1
+    expect publish("meter").int_at("number") == 1
 
     for method in ["POST", "DELETE"] {
       request = admin().new_request(method, "/accounts/{w.id}/token", `{"from": "2099-01-01"}`)
@@ -53,7 +54,7 @@ test "a misspelled option is refused, and doesn't shorten the search" {
       revise(w, "volts", text)
       team.approve(r, "volts", number)
       expect admin().post("{publications}?dry_run=true", "").status() == 400
-      expect admin().post(publications, "").int_at("number") == number - 1
+      expect publish("meter").int_at("number") == number - 1
     }
 
     search = "/fragments/volts/outdated"
@@ -87,7 +88,7 @@ test "the caller is refused first, then an option, then the body, and then what 
       expect refusal.status() == 400 and refusal.text_at("field") == field
     }
 
-    expect admin().post("/manuals/none/publications", "").status() == 404
+    expect publish("none").status() == 404
   })
 }
 
@@ -181,7 +182,7 @@ test "no write goes ahead with an option" {
 test "no read ignores an option, and every list takes those for paging" {
   with_server(() => {
     [eve, _] = set_up_colleagues() else panic("there are two")
-    expect admin().post("/manuals/hot/publications", "").status() == 201
+    expect publish("hot").status() == 201
     for (method, pattern) in served_routes() {
       if method != "GET" or pattern == "/healthz" { continue }
       path = pattern.replace(":id", "{eve.id}").replace(":name", "hot").replace(":number", "1")

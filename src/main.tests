@@ -4,8 +4,8 @@ import server/access_test { Customer }
 import server/scenarios
 import server/test_db
 import ./team {
-  Person, add_manual, add_person, add_reviewer, admin, approve, revise, test_keys, with_server,
-  write_fragment,
+  Person, add_manual, add_person, add_reviewer, admin, approve, publish, revise, test_keys,
+  with_server, write_fragment,
 }
 
 with scenarios
@@ -82,11 +82,11 @@ test "publications that race with each other and with a writer have only what wa
     ann = add_person("ann", [:writer])
     add_ready_manual("kettle", ann, add_reviewer("rex"))
     path = "/manuals/kettle/publications"
-    expect tasks.map_index(3, _ => admin().post(path, "").int_at("number")).sorted() == [1, 2, 3]
+    expect tasks.map_index(3, _ => publish("kettle").int_at("number")).sorted() == [1, 2, 3]
 
     writer_turn = each(0..3)
     replies = tasks.map_index(3, turn => {
-      if turn != writer_turn { return admin().post(path, "") }
+      if turn != writer_turn { return publish("kettle") }
       ann.client.post("/fragments/kettle/revisions", `{"text":"Unreviewed."}`)
     })
 
@@ -108,13 +108,13 @@ test "a publication that races with the end of an authorization is whole, or is 
     (what, body) = each(("roles", `{"roles":[]}`), ("authorization", `{"periods":[]}`))
     (path, ending_turn) = ("/manuals/kettle/publications", each(0..3))
     var replies = tasks.map_index(3, turn => {
-      if turn != ending_turn { return admin().post(path, "") }
+      if turn != ending_turn { return publish("kettle") }
       admin().put("/accounts/{rex.id}/{what}", body)
     })
 
     expect replies.remove(ending_turn).status() == if what == "roles" { 200 } else { 204 }
     expect replies.all(reply => reply.status() == 201 or reply.text_at("code") == "unpublishable")
-    expect admin().post(path, "").json_at("problems.unauthorized_warnings") == `["kettle"]`
+    expect publish("kettle").json_at("problems.unauthorized_warnings") == `["kettle"]`
 
     published = replies.count(reply => reply.status() == 201)
     expect admin().get(path).int_at("items.size") == published

@@ -2,31 +2,15 @@ import keys
 import server/scenarios
 import server/test_db
 import ./team {
-  add_manual, add_person, add_reviewer, admin, approve, revise, test_keys, with_server,
-  write_fragment,
+  add_manual, add_person, add_reviewer, admin, approve, outdated, publish, revise,
+  revision_searches, test_keys, with_server, write_fragment,
 }
 
 with scenarios
 with Keys, keys.KeyChecks = test_keys()
 
-fn publish(manual: Str) {
-  expect admin().post("/manuals/{manual}/publications", "").status() == 201
-}
-
-// Follows the pages, one item at a time. Each is "manual/publication:revision".
-fn carriers(query: Str = "") -> List<Text> {
-  var found = List<Text>(), after = ""
-  loop {
-    page = admin().get("/fragments/hot/outdated?limit=1&after={after}&{query}")
-    for item in json.parse(page.body).at("items").items() {
-      found.push(
-        "{item.at("manual").text()}/{item.at("publication").int()}:{item.at("revision").int()}"
-      )
-    }
-
-    after = json.parse(page.body).at("next").opt_text() else return found
-  }
-}
+// These tests follow the search's pages one item at a time.
+const by_ones: Str = "limit=1"
 
 test "a manual carries an old warning, however deeply, until it's published again" {
   with_server(() => {
@@ -52,25 +36,26 @@ test "a manual carries an old warning, however deeply, until it's published agai
       add_manual(ann, manual, root)
     }
 
-    for manual in ["kettle", "iron", "spoon"] { publish(manual) }
-    expect carriers().is_empty()
+    for manual in ["kettle", "iron", "spoon"] { expect publish(manual).status() == 201 }
+    expect outdated("hot", by_ones).is_empty()
 
     revise(ann, "hot", "Scalding!")
-    expect carriers() == ["iron/1:1", "kettle/1:1"]
+    expect outdated("hot", by_ones) == ["iron/1:1", "kettle/1:1"]
 
     approve(rex, "hot", 2)
-    publish("kettle")
-    expect carriers() == ["iron/1:1"]
-    expect carriers("include_superseded=true") == ["iron/1:1", "kettle/1:1"]
+    expect publish("kettle").status() == 201
+    expect outdated("hot", by_ones) == ["iron/1:1"]
+    expect outdated("hot", "{by_ones}&include_superseded=true")
+      == ["iron/1:1", "kettle/1:1 superseded"]
 
     // The iron's fragments no longer lead to the warning, but what was published still has it.
     revise(ann, "c", "Cool.")
     revise(ann, "hot", "Boiling!")
-    expect carriers() == ["iron/1:1", "kettle/2:2"]
+    expect outdated("hot", by_ones) == ["iron/1:1", "kettle/2:2"]
 
     approve(rex, "c", 2)
-    publish("iron")
-    expect carriers() == ["kettle/2:2"]
+    expect publish("iron").status() == 201
+    expect outdated("hot", by_ones) == ["kettle/2:2"]
     expect admin().get("/fragments/cold/outdated").status() == 404
   })
 }
@@ -85,29 +70,24 @@ test "a fragment's parts count once it's marked, and only where the warning itse
 
     for (manual, root) in [("iron", "hot"), ("kettle", "hot"), ("spoon", "degrees")] {
       add_manual(ann, manual, root)
-      publish(manual)
+      expect publish(manual).status() == 201
     }
 
     revise(ann, "degrees", "80")
     approve(rex, "degrees", 2)
-    expect carriers().is_empty()
+    expect outdated("hot", by_ones).is_empty()
 
     marked = `{"text":"Over {{degrees}}!","is_warning":true}`
     expect ann.client.post("/fragments/hot/revisions", marked).status() == 201
-    expect carriers() == ["iron/1:1", "kettle/1:1"]
+    expect outdated("hot", by_ones) == ["iron/1:1", "kettle/1:1"]
 
     approve(rex, "hot", 2)
-    publish("kettle")
-    expect carriers() == ["iron/1:1"]
+    expect publish("kettle").status() == 201
+    expect outdated("hot", by_ones) == ["iron/1:1"]
 
     revise(ann, "degrees", "70")
-    expect carriers() == ["iron/1:1", "kettle/2:2"]
+    expect outdated("hot", by_ones) == ["iron/1:1", "kettle/2:2"]
   })
-}
-
-fn revision_searches(edit tx: Tx) -> Int {
-  tx.one<Int>("select seq_scan + idx_scan from pg_stat_xact_user_tables where relname = 'revision'")
-    else panic("there's a table of revisions")
 }
 
 // No limit bounds those, until they're published.
@@ -142,7 +122,7 @@ test "the search scans no table, whatever the database's statistics say" {
     }
 
     add_manual(ann, "kettle", "hot")
-    publish("kettle")
+    expect publish("kettle").status() == 201
     revise(ann, "degrees", "80")
     expect team.refusal_of("analyze revision, used_revision") is none
 

@@ -7,8 +7,8 @@ import server/test_db
 import ./database
 import ./main
 import ./team {
-  Person, add_manual, add_person, add_reviewer, admin, approve, error_of, rename, revise, test_keys,
-  with_server, write_fragment,
+  Person, add_manual, add_person, add_reviewer, admin, approve, column, error_of, publish, rename,
+  revise, test_keys, with_server, write_fragment,
 }
 
 with scenarios
@@ -16,12 +16,7 @@ with Keys, keys.KeyChecks = test_keys()
 
 fn add_published(writer: Person, name: Str, root: Str) {
   add_manual(writer, name, root)
-  expect admin().post("/manuals/{name}/publications", "").status() == 201
-}
-
-// That field of each item in the page.
-fn column(page: Reply, field: Str) -> List<Text> {
-  json.parse(page.body).at("items").items().map(item => copy item.at(field).text())
+  expect publish(name).status() == 201
 }
 
 fn page_after(page: Reply, path: Str) -> Reply {
@@ -159,7 +154,7 @@ fn Library.act(edit self, write: Write) {
       @names[at] = title.name
       @owners[title.name] = at
     }
-    :publish(at) => _ = admin().post("/manuals/{@names[at]}/publications", "")
+    :publish(at) => _ = publish(@names[at])
     :add(title) => {
       body = json.object().put("name", title.name).put("root", "hot").finish()
       if client.post("/manuals", body).status() == 201 {

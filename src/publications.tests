@@ -10,8 +10,6 @@ with Keys, keys.KeyChecks = test_keys()
 
 const publications: Str = "/manuals/kettle/publications"
 
-fn publish_kettle() -> Reply { admin().post(publications, "") }
-
 // Sets up a manual that's ready to publish, with a warning two levels down. Returns its writer and
 // its reviewer.
 fn set_up_kettle() -> (Person, Person) {
@@ -28,7 +26,7 @@ test "a publication reads the same, whatever happens afterward" {
   with_server(() => {
     (ann, rex) = set_up_kettle()
     expect ann.client.post(publications, "").status() == 403
-    expect publish_kettle().int_at("number") == 1
+    expect team.publish("kettle").int_at("number") == 1
     first = ann.client.get("{publications}/1")
     expect first.text_at("text") == "Kettle. Boil. Hot! Pour. Hot!"
     expect first.int_at("revisions.size") == 3 and first.int_at("published_by") == 1
@@ -38,7 +36,7 @@ test "a publication reads the same, whatever happens afterward" {
     approve(add_reviewer("sue"), "hot", 1)
     revise(ann, "hot", "Scalding!")
     approve(rex, "hot", 2)
-    expect publish_kettle().int_at("number") == 2
+    expect team.publish("kettle").int_at("number") == 2
     team.set_roles(rex, [])
     kill()
     move_clock(day * 400)
@@ -56,7 +54,7 @@ test "a publication reads the same, whatever happens afterward" {
 test "the database refuses to change a publication" {
   with_server(() => {
     (ann, rex) = set_up_kettle()
-    expect publish_kettle().status() == 201
+    expect team.publish("kettle").status() == 201
     write_fragment(ann, "extra", "More.")
 
     expect breaks_rule("used_revision_publication_id_fkey", "delete from publication")
@@ -93,7 +91,7 @@ fn repeat_first_publication(manual: Str, number: Int) -> sql.Statement {
 test "the database refuses a renamed manual's former name, and a gap or a repeat in its numbers" {
   with_server(() => {
     _ = set_up_kettle()
-    expect publish_kettle().status() == 201
+    expect team.publish("kettle").status() == 201
     expect team.refusal_of("update manual set name = 'urn'") is none
     expect breaks_rule("publication_number_is_unique", repeat_first_publication("urn", 1))
     for number in [0, 3] {
@@ -102,7 +100,7 @@ test "the database refuses a renamed manual's former name, and a gap or a repeat
 
     expect breaks_rule("publication_has_present_name", repeat_first_publication("kettle", 2))
     expect team.refusal_of(repeat_first_publication("urn", 2)) is none
-    expect admin().post("/manuals/urn/publications", "").int_at("number") == 3
+    expect team.publish("urn").int_at("number") == 3
   })
 }
 
@@ -157,7 +155,7 @@ test "the database wants an authorized approver for just the fragments in a manu
     write_fragment(ann, "other", `{{f0}}`, is_warning: true)
     approve(sue, "other", 1)
     add_manual(ann, "iron", "other")
-    expect admin().post("/manuals/iron/publications", "").status() == 201
+    expect team.publish("iron").status() == 201
 
     add_manual(ann, "kettle", "f0")
     authorize(rex, "2027-01-01", "2027-02-28")
@@ -200,7 +198,7 @@ test "a refusal names every offending fragment, and publishes nothing" {
   with_server(() => {
     (ann, _) = set_up_kettle()
     revise(ann, "hot", `Hot! {{steps}} {{typo}}`)
-    refusal = publish_kettle()
+    refusal = team.publish("kettle")
     expect refusal.status() == 409 and refusal.text_at("code") == "unpublishable"
     expect refusal.json_at("problems")
       == `{"missing":["typo"],"circular":["hot","steps"],"unapproved":["hot"],"unauthorized_warnings":["hot"]}`
@@ -213,19 +211,19 @@ test "a warning needs an approver who is still authorized on the day" {
     (_, rex) = set_up_kettle()
     authorize(rex, "2027-01-01", "2027-03-01")
     move_clock(14h + 58m)
-    expect publish_kettle().status() == 201
+    expect team.publish("kettle").status() == 201
 
     move_clock(2m)  // It's now just after midnight.
-    expect publish_kettle().json_at("problems")
+    expect team.publish("kettle").json_at("problems")
       == `{"missing":[],"circular":[],"unapproved":[],"unauthorized_warnings":["hot"]}`
 
     sue = add_reviewer("sue")
     approve(sue, "hot", 1)
-    expect publish_kettle().status() == 201
+    expect team.publish("kettle").status() == 201
     expect admin().get("{publications}/2").int_at("revisions.1.approved_by") == sue.id
 
     team.set_roles(sue, [:writer])
-    expect publish_kettle().json_at("problems.unauthorized_warnings") == `["hot"]`
+    expect team.publish("kettle").json_at("problems.unauthorized_warnings") == `["hot"]`
   })
 }
 
@@ -255,7 +253,7 @@ test "each manual has publications of its own" {
         approve(rex, name, number)
       }
 
-      expect admin().post("/manuals/{name}/publications", "").int_at("number") == number
+      expect team.publish(name).int_at("number") == number
     }
 
     for (name, count) in [("iron", 3), ("kettle", 2), ("kettle-2", 0), ("kettle-3", 1)] {

@@ -7,7 +7,7 @@ import server/scenarios { Call, Reply, checkpoint, served_routes, wait }
 import server/test_db
 import ./team {
   Person, Verdict, add_manual, add_person, add_reviewer, admin, approve, authorize, error_of, give,
-  rename, revise, test_keys, with_server, write_fragment,
+  publish, rename, revise, test_keys, with_server, write_fragment,
 }
 
 with scenarios
@@ -332,7 +332,7 @@ fn set_up_renamer() -> Person {
   write_fragment(add_person("ann", [:writer]), "hot", "Hot!", is_warning: true)
   approve(rex, "hot", 1)
   add_manual(rex, "kettle", "hot")
-  expect admin().post("/manuals/kettle/publications", "").int_at("number") == 1
+  expect publish("kettle").int_at("number") == 1
   rex
 }
 
@@ -345,7 +345,7 @@ test "a publication that's held up while its manual is renamed comes first, or i
       expect rename(rex.client, "kettle", "boiler").status() == 200
     })
 
-    next_number = admin().post("/manuals/boiler/publications", "").int_at("number")
+    next_number = publish("boiler").int_at("number")
     expect (reply.status(), next_number)
       == if pause == :before_it_commits { (201, 3) } else { (404, 2) }
   })
@@ -357,7 +357,7 @@ test "a rename that's held up while its manual is published leaves no gap or rep
     renaming = ask_for_boiler(set_up_renamer(), "kettle")
     publishing = admin().new_request("POST", "/manuals/kettle/publications", "")
     (published, renamed) = overlap(publishing, renaming, pause)
-    next_number = admin().post("/manuals/boiler/publications", "").int_at("number")
+    next_number = publish("boiler").int_at("number")
     expect renamed.status() == 200
     expect (published.status(), next_number)
       == if pause == :before_it_saves { (201, 3) } else { (404, 2) }

@@ -4,8 +4,8 @@ import keys
 import tasks
 import server/scenarios { Reply, anonymous }
 import ./team {
-  Person, add_manual, add_person, add_reviewer, admin, approve, error_of, queue_of, rename, revise,
-  test_keys, with_server, write_fragment,
+  Person, add_manual, add_person, add_reviewer, admin, approve, column, error_of, outdated, publish,
+  queue_of, rename, revise, test_keys, with_server, write_fragment,
 }
 
 with scenarios
@@ -26,20 +26,11 @@ test "a manual that's renamed is still the same manual" {
   })
 }
 
-fn publish(manual: Str) -> Reply { admin().post("/manuals/{manual}/publications", "") }
-
 fn create(writer: Person, name: Str) -> Reply {
   writer.client.post("/manuals", json.object().put("name", name).put("root", "body").finish())
 }
 
-// That field of each item in a list.
-fn column(path: Str, field: Str) -> List<Text> {
-  page = admin().get(path)
-  List.filled_by(page.int_at("items.size"), at => page.text_at("items.{at}.{field}"))
-}
-
-fn listed() -> List<Text> { column("/manuals", "name") }
-fn outdated() -> List<Text> { column("/fragments/hot/outdated", "manual") }
+fn listed() -> List<Text> { column(admin().get("/manuals"), "name") }
 
 fn Story.rename_before_publishing(self) {
   write_fragment(@w, "hot", "Steam burns.", is_warning: true)
@@ -93,7 +84,7 @@ fn Story.rename_while_outdated(self) {
   for name in ["kettle", "pot"] { expect publish(name).int_at("number") == 1 }
   revise(@w, "hot", "Steam scalds.")
   approve(@r, "hot", 2)
-  expect outdated() == ["kettle", "pot"]
+  expect outdated("hot") == ["kettle/1:1", "pot/1:1"]
 
   endings = ["", "/1", "/1/text"]
   bodies = endings.map(ending => admin().get("/manuals/kettle/publications{ending}").body)
@@ -104,11 +95,7 @@ fn Story.rename_while_outdated(self) {
     expect rename(client, "kettle", "samovar").text_at("name") == "samovar"
   }
 
-  found = admin().get("/fragments/hot/outdated")
-  expect outdated() == ["pot", "samovar"]
-  for at in 0..2 {
-    expect found.int_at("items.{at}.publication") == 1 and found.int_at("items.{at}.revision") == 1
-  }
+  expect outdated("hot") == ["pot/1:1", "samovar/1:1"]
 
   // What was published reads the same, by any of the manual's names.
   for name in ["kettle", "urn", "samovar"] {
@@ -120,8 +107,8 @@ fn Story.publish_under_the_new_name(self) {
   published = publish("samovar")
   expect published.text_at("manual") == "samovar" and published.int_at("number") == 2
   expect @w.client.get("/manuals/samovar/publications/2/text").body == "Fill it. Steam scalds."
-  expect column("/manuals/samovar/publications", "manual") == ["kettle", "samovar"]
-  expect outdated() == ["pot"]
+  expect column(admin().get("/manuals/samovar/publications"), "manual") == ["kettle", "samovar"]
+  expect outdated("hot") == ["pot/1:1"]
   expect admin().get("/fragments/hot/outdated?include_superseded=true").json_at("items.1")
     == `{"manual":"samovar","publication":1,"revision":1,"is_superseded":true}`
 }

@@ -3,8 +3,8 @@ import json
 import keys
 import server/scenarios { Reply }
 import ./team {
-  Person, add_manual, add_person, add_reviewer, admin, approve, authorize, error_of, give, queue_of,
-  reject, revise, test_keys, with_server, withdraw, write_fragment,
+  Person, add_manual, add_person, add_reviewer, admin, approve, authorize, error_of, give, outdated,
+  publish, queue_of, reject, revise, test_keys, with_server, withdraw, write_fragment,
 }
 
 with scenarios
@@ -33,14 +33,10 @@ test "revisions in a drill's manual are queued, turned down and approved" {
   })
 }
 
-fn publish() -> Reply { admin().post("/manuals/drill/publications", "") }
-
 fn is_published_as(number: Int, text: Str) -> Bool {
-  publish().int_at("number") == number
+  publish("drill").int_at("number") == number
     and admin().get("/manuals/drill/publications/{number}/text").body == text
 }
-
-fn search(name: Str) -> Text { admin().get("/fragments/{name}/outdated").json_at("items") }
 
 fn Story.publish_first_edition(self) {
   write_fragment(@w, "volts", "50")
@@ -50,13 +46,12 @@ fn Story.publish_first_edition(self) {
   for name in ["volts", "shock", "body"] { approve(@r1, name, 1) }
   expect queue_of(@w).is_empty()
   add_manual(@w, "drill", "body")
-  expect publish().int_at("number") == 1
+  expect publish("drill").int_at("number") == 1
 }
 
 fn Story.reject_a_wrong_figure(self) {
   revise(@b, "volts", "500")
-  expect search("shock")
-    == `[{"manual":"drill","publication":1,"revision":1,"is_superseded":false}]`
+  expect outdated("shock") == ["drill/1:1"]
   expect queue_of(@r1, "for_me=true") == ["volts/2 approval!"]
   expect queue_of(@b, "for_me=true").is_empty() and queue_of(@w, "for_me=true").is_empty()
 
@@ -66,7 +61,7 @@ fn Story.reject_a_wrong_figure(self) {
   expect @r1.client.post("{path}/rejection", `{"reason":""}`).status() == 400
   expect error_of(give(@w, :withdrawal, "volts", 2)) == "403 not_author"
   expect @r1.client.post("{path}/rejection", `{"reason":"The plate says 50."}`).status() == 201
-  expect queue_of(@w).is_empty() and search("shock") == "[]" and search("volts") == "[]"
+  expect queue_of(@w).is_empty() and outdated("shock").is_empty() and outdated("volts").is_empty()
 
   current = admin().get("/fragments/volts")
   expect current.int_at("number") == 1 and current.text_at("state") == "approved"
@@ -92,19 +87,18 @@ fn Story.withdraw_around_a_pending_revision(self) {
   revise(@w, "volts", `{{rating}}`)
   withdraw(@w, "volts", 4)
   expect queue_of(@w) == ["volts/3 approval!"]
-  expect publish().json_at("problems")
+  expect publish("drill").json_at("problems")
     == `{"missing":[],"circular":[],"unapproved":["volts"],"unauthorized_warnings":["volts"]}`
 
   approve(@r2, "volts", 3)
   revise(@w, "volts", "46")
   withdraw(@w, "volts", 5)
-  expect search("shock")
-    == `[{"manual":"drill","publication":2,"revision":1,"is_superseded":false}]`
+  expect outdated("shock") == ["drill/2:1"]
   expect is_published_as(3, "Plug in. Never exceed 48 V.")
   published = admin().get("/manuals/drill/publications/3")
   expect published.text_at("revisions.2.fragment") == "volts"
   expect published.int_at("revisions.2.number") == 3
-  expect search("shock") == "[]" and search("volts") == "[]"
+  expect outdated("shock").is_empty() and outdated("volts").is_empty()
 }
 
 fn Story.renew_a_lapsed_approval(self) {
@@ -123,7 +117,7 @@ fn Story.reject_an_only_revision(self) {
   reject(@r1, "tip", 1)
   expect admin().get("/manuals/drill/problems").body
     == `{"missing":["tip"],"circular":[],"unapproved":[],"unauthorized_warnings":[]}`
-  expect queue_of(@w).is_empty() and search("tip") == "[]"
+  expect queue_of(@w).is_empty() and outdated("tip").is_empty()
 
   // It's missing as a root, too.
   add_manual(@w, "card", "tip")

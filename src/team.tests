@@ -3,7 +3,7 @@
 import json
 import keys { FakeKeys }
 import sql
-import server/db { Schema }
+import server/db { Schema, Tx }
 import server/scenarios { Reply, TestClient, as_user }
 import server/test_db
 import ./access { Role }
@@ -24,6 +24,11 @@ pub fn with_token(name: Str, token: Str) -> TestClient {
 }
 
 pub fn admin() -> TestClient { with_token("admin", admin_token) }
+
+// An error's status and code, as in "409 turned_down".
+pub fn error_of(reply: Reply) -> Text { "{reply.status()} {reply.text_at("code")}" }
+
+// ## People
 
 pub data Person { id: Int, client: TestClient }
 
@@ -49,6 +54,8 @@ pub fn add_reviewer(name: Str) -> Person {
   authorize(reviewer, "2027-01-01", "2027-12-31")
   reviewer
 }
+
+// ## Fragments and manuals
 
 pub fn write_fragment(writer: Person, name: Str, text: Str, is_warning: Bool = false) {
   body = json.object().put("name", name).put("is_warning", is_warning).put("text", text).finish()
@@ -83,26 +90,6 @@ pub fn withdraw(author: Person, name: Str, number: Int) {
   expect give(author, :withdrawal, name, number).status() == 201
 }
 
-// An error's status and code, as in "409 turned_down".
-pub fn error_of(reply: Reply) -> Text { "{reply.status()} {reply.text_at("code")}" }
-
-// Follows the queue's pages. Each item is "fragment/number need", and then "!" if it's in a
-// warning.
-pub fn queue_of(person: Person, query: Str = "") -> List<Text> {
-  var found = List<Text>(), after = ""
-  loop {
-    page = json.parse(person.client.get("/review-queue?after={after}&{query}").body)
-    for item in page.at("items").items() {
-      mark = if item.at("in_warning").bool() { "!" } else { "" }
-      found.push(
-        "{item.at("fragment").text()}/{item.at("number").int()} {item.at("need").text()}{mark}"
-      )
-    }
-
-    after = page.at("next").opt_text() else return found
-  }
-}
-
 pub fn add_manual(writer: Person, name: Str, root: Str) {
   body = json.object().put("name", name).put("root", root).finish()
   expect writer.client.post("/manuals", body).status() == 201
@@ -112,7 +99,55 @@ pub fn rename(client: TestClient, name: Str, new_name: Str) -> Reply {
   client.put("/manuals/{name}/name", json.object().put("name", new_name).finish())
 }
 
-// Sends a statement that goes round the routes. Returns the database's reason, if it's refused.
+pub fn publish(manual: Str) -> Reply { admin().post("/manuals/{manual}/publications", "") }
+
+// ## Reading lists
+
+// That field of each item in the page.
+pub fn column(page: Reply, field: Str) -> List<Text> {
+  json.parse(page.body).at("items").items().map(item => copy item.at(field).text())
+}
+
+// Follows a list's pages to the end.
+fn all_items(
+  client: TestClient,
+  path: Str,
+  query: Str,
+  describe: fn(json.Node) -> Text,
+) -> List<Text> {
+  var found = List<Text>(), after = ""
+  loop {
+    page = json.parse(client.get("{path}?after={after}&{query}").body)
+    for item in page.at("items").items() { found.push(describe(item)) }
+    after = page.at("next").opt_text() else return found
+  }
+}
+
+// Each item is "fragment/number need", and then "!" if it's in a warning.
+pub fn queue_of(person: Person, query: Str = "") -> List<Text> {
+  all_items(person.client, "/review-queue", query, item => {
+    mark = if item.at("in_warning").bool() { "!" } else { "" }
+    "{item.at("fragment").text()}/{item.at("number").int()} {item.at("need").text()}{mark}"
+  })
+}
+
+// The outdated search. Each item is "manual/publication:revision", and then " superseded" if it is.
+pub fn outdated(name: Str, query: Str = "") -> List<Text> {
+  all_items(admin(), "/fragments/{name}/outdated", query, item => {
+    mark = if item.at("is_superseded").bool() { " superseded" } else { "" }
+    "{item.at("manual").text()}/{item.at("publication").int()}:{item.at("revision").int()}{mark}"
+  })
+}
+
+// ## Going round the routes
+
+// How many times this transaction has searched the revisions.
+pub fn revision_searches(edit tx: Tx) -> Int {
+  tx.one<Int>("select seq_scan + idx_scan from pg_stat_xact_user_tables where relname = 'revision'")
+    else panic("there's a table of revisions")
+}
+
+// Returns the database's reason, if it refuses the statement.
 pub fn refusal_of(statement: sql.Statement) -> Text? {
   with db.Pool = db.new_pool(), db.Db = test_db.of_scene() {
     _ = db.execute(statement) catch e { return "{e.operator_message()}" }

@@ -7,27 +7,15 @@ import server/test_db
 import ./database
 import ./main
 import ./team {
-  Person, add_manual, add_person, add_reviewer, admin, approve, authorize, revise, test_keys,
-  with_server, write_fragment,
+  Person, add_manual, add_person, add_reviewer, admin, approve, authorize, outdated, publish,
+  revise, test_keys, with_server, write_fragment,
 }
 
 with scenarios
 with Keys, keys.KeyChecks = test_keys()
 
-fn publish(manual: Str) -> Reply { admin().post("/manuals/{manual}/publications", "") }
-
 fn text_of(manual: Str, number: Int) -> Text {
   admin().get("/manuals/{manual}/publications/{number}/text").body
-}
-
-// Each is "manual/publication:revision", and then whether it's superseded.
-fn search(name: Str, query: Str = "") -> List<Text> {
-  found = admin().get("/fragments/{name}/outdated?{query}")
-  List.filled_by(found.int_at("items.size"), at => {
-    item = "items.{at}"
-    "{found.text_at("{item}.manual")}/{found.int_at("{item}.publication")}"
-      + ":{found.int_at("{item}.revision")} {found.json_at("{item}.is_superseded")}"
-  })
 }
 
 // Publishes the drill, which has the voltage in a warning, and the label, which has it in ordinary
@@ -57,13 +45,13 @@ test "asking about a warning finds the manuals that have an older figure in it" 
   with_server(() => {
     (w, _, _) = set_up()
     expect text_of("drill", 1) == "Plug in. Never exceed 50 V."
-    expect search("shock").is_empty()
+    expect outdated("shock").is_empty()
 
     revise(w, "volts", "500")
     expect admin().get("/fragments/shock/outdated").json_at("items")
       == `[{"manual":"drill","publication":1,"revision":1,"is_superseded":false}]`
-    expect search("volts") == ["drill/1:1 false", "label/1:1 false"]
-    expect search("limit").is_empty() and search("body").is_empty()
+    expect outdated("volts") == ["drill/1:1", "label/1:1"]
+    expect outdated("limit").is_empty() and outdated("body").is_empty()
   })
 }
 
@@ -135,17 +123,17 @@ test "a voltage changes, is approved again, and is then replaced by a rating" {
     expect publish("drill").int_at("number") == 2
     expect text_of("drill", 2) == "Plug in. Never exceed 500 V."
     expect last_revision("drill", 2) == volts_2(w.id, approved_by: r1.id)
-    expect search("shock").is_empty()
-    expect search("shock", "include_superseded=true") == ["drill/1:1 true"]
+    expect outdated("shock").is_empty()
+    expect outdated("shock", "include_superseded=true") == ["drill/1:1 superseded"]
     expect admin().get("/manuals/drill/publications/1").body == first
 
     // The text around a warning is no part of it.
     revise(w, "body", `Unplug. {{shock}}`)
     approve(r1, "body", 2)
-    expect search("shock").is_empty()
+    expect outdated("shock").is_empty()
 
     revise(w, "limit", `{{rating}}`)
-    expect search("shock") == ["drill/2:1 false"]
+    expect outdated("shock") == ["drill/2:1"]
     expect is_refused("drill", problems(unauthorized: ["limit"], unapproved: ["limit"], missing: [
       "rating",
     ]))
@@ -157,7 +145,7 @@ test "a voltage changes, is approved again, and is then replaced by a rating" {
     expect publish("drill").int_at("number") == 3
     expect text_of("drill", 3) == "Unplug. Never exceed 48 V."
     revise(w, "volts", "60")
-    expect search("shock").is_empty()
+    expect outdated("shock").is_empty()
   })
 }
 
@@ -189,10 +177,10 @@ test "an earlier publication keeps its text and its credits, and is found when i
     expect text_of("drill", 1) == "Never exceed 500 V."
     expect last_revision("drill", 1) == volts_2(2, approved_by: 4)
     expect is_refused("drill", problems(unauthorized: ["volts"]))
-    expect search("shock").is_empty()
+    expect outdated("shock").is_empty()
 
     revise(add_person("ann", [:writer]), "volts", "50")
-    expect search("shock") == ["drill/1:1 false"]
+    expect outdated("shock") == ["drill/1:1"]
   })
 }
 
@@ -222,10 +210,10 @@ test "an earlier database's manual can be renamed, and keeps its name and its pu
     again = ann.client.post("/manuals", `{"name":"drill","root":"shock"}`)
     expect team.error_of(again) == "409 name_taken"
     revise(ann, "volts", "50")
-    expect search("shock") == ["driver/1:1 false"]
+    expect outdated("shock") == ["driver/1:1"]
     approve(add_reviewer("rex"), "volts", 3)
     expect publish("driver").int_at("number") == 2
-    expect search("shock").is_empty()
+    expect outdated("shock").is_empty()
     expect team.breaks_rule("publication_is_final", "update publication set manual = 'driver'")
   })
 }
