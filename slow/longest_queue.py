@@ -10,16 +10,7 @@ from datetime import datetime, timedelta, timezone
 from pathlib import Path
 
 sys.path.insert(0, str(Path(__file__).resolve().parent.parent / "test"))
-from driver import ADMIN, MAX_FRAGMENTS, call, include, promptly, publish, run
-
-
-def whole_queue():
-    items, after = [], ""
-    while after is not None:
-        page = promptly(call, ADMIN, "GET", f"/review-queue?after={after}")
-        items += page["items"]
-        after = page.get("next")
-    return items
+from driver import ADMIN, MAX_FRAGMENTS, all_items, call, period_until, promptly, publish, run
 
 
 def longest_queue(team):
@@ -27,10 +18,8 @@ def longest_queue(team):
         promptly(call, team.writer, "POST", f"/fragments/{name}/revisions", {"text": "500 V"}, 201)
         promptly(call, team.writer, "POST", f"/fragments/{name}/revisions/2/withdrawal", None, 201)
 
-    names = [f"link-{at}" for at in range(MAX_FRAGMENTS)]
-    root, last = names[0], names[-1]
-    chain = {outer: include(inner) for outer, inner in zip(names, names[1:])}
-    team.add_manual(root, chain | {last: "50 V"}, marks_all=False)
+    names = team.add_deepest_warning()
+    root = names[0]
     with ThreadPoolExecutor(4) as pool:
         list(pool.map(revise_and_withdraw, names))
 
@@ -38,10 +27,11 @@ def longest_queue(team):
     assert published["text"] == "50 V"
     assert [used["number"] for used in published["revisions"]] == [1] * MAX_FRAGMENTS
     assert promptly(call, ADMIN, "GET", f"/fragments/{root}/outdated")["items"] == []
-    assert whole_queue() == []
+    assert all_items("/review-queue") == []
 
-    team.authorize_until(str(datetime.now(timezone.utc).date() - timedelta(days=1)))
-    queue = whole_queue()
+    yesterday = datetime.now(timezone.utc).date() - timedelta(days=1)
+    team.authorize(team.reviewer_id, period_until(str(yesterday)))
+    queue = all_items("/review-queue")
     assert sorted(item["fragment"] for item in queue) == sorted(names)
     assert {(item["number"], item["in_warning"], item["need"]) for item in queue} == {(1, True, "renewal")}
 

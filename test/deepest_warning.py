@@ -1,14 +1,11 @@
 #!/usr/bin/env python3
 """Runs the deepest warning that the limits allow through the built program."""
-from driver import ADMIN, MAX_FRAGMENTS, call, include, promptly, publish, refusal, run
+from driver import ADMIN, call, promptly, publish, refusal, run
 
 
 def deepest_warning(team):
-    """One warning at the head of the longest chain of unmarked fragments."""
-    names = [f"link-{at}" for at in range(MAX_FRAGMENTS)]
+    names = team.add_deepest_warning()
     root, last = names[0], names[-1]
-    chain = {outer: include(inner) for outer, inner in zip(names, names[1:])}
-    team.add_manual(root, chain | {last: "50 V"}, marks_all=False)
     assert promptly(publish, root)["text"] == "50 V"
     search = (ADMIN, "GET", f"/fragments/{root}/outdated")
     assert promptly(call, *search)["items"] == []

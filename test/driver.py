@@ -42,26 +42,43 @@ def wait_until_serving():
     raise SystemExit("the server didn't start")
 
 
+def all_items(path):
+    """Follows a list's pages to the end."""
+    items, after = [], ""
+    while after is not None:
+        page = promptly(call, ADMIN, "GET", f"{path}?after={after}")
+        items += page["items"]
+        after = page.get("next")
+    return items
+
+
+def period_until(last_day="9999-12-31"):
+    return {"first_day": "0001-01-01", "last_day": last_day}
+
+
 class Team:
+    """A writer and a reviewer, who do whatever isn't given to someone else."""
+
     def __init__(self):
-        self.writer, _ = self.add_person("writer")
-        self.reviewer, self.reviewer_id = self.add_person("reviewer")
-        self.authorize_until("9999-12-31")
+        self.writer, _ = self.add_person("writer", ["writer"])
+        self.reviewer, self.reviewer_id = self.add_person("reviewer", ["reviewer"])
 
-    def authorize_until(self, last_day):
-        dates = {"periods": [{"first_day": "0001-01-01", "last_day": last_day}]}
-        call(ADMIN, "PUT", f"/accounts/{self.reviewer_id}/authorization", dates, 204)
-
-    def add_person(self, role, name=None):
-        account = call(ADMIN, "POST", "/accounts", {"name": name or role, "roles": [role]}, 201)["id"]
+    def add_person(self, name, roles):
+        """Returns their token and their id. A reviewer is authorized for every day."""
+        account = call(ADMIN, "POST", "/accounts", {"name": name, "roles": roles}, 201)["id"]
+        if "reviewer" in roles:
+            self.authorize(account, period_until())
         return call(ADMIN, "POST", f"/accounts/{account}/token", None, 201)["token"], account
 
-    def approve(self, name, number):
-        call(self.reviewer, "POST", f"/fragments/{name}/revisions/{number}/approvals", None, 201)
+    def authorize(self, account, period):
+        call(ADMIN, "PUT", f"/accounts/{account}/authorization", {"periods": [period]}, 204)
 
-    def add_fragment(self, name, text, is_warning=True):
+    def approve(self, name, number, approver=None):
+        call(approver or self.reviewer, "POST", f"/fragments/{name}/revisions/{number}/approvals", None, 201)
+
+    def add_fragment(self, name, text, is_warning=True, approver=None):
         call(self.writer, "POST", "/fragments", {"name": name, "is_warning": is_warning, "text": text}, 201)
-        self.approve(name, 1)
+        self.approve(name, 1, approver)
 
     def revise(self, name, text):
         saved = call(self.writer, "POST", f"/fragments/{name}/revisions", {"text": text}, 201)
@@ -74,9 +91,23 @@ class Team:
             list(pool.map(self.add_fragment, fragments.keys(), fragments.values(), marks))
         call(self.writer, "POST", "/manuals", {"name": root, "root": root}, 201)
 
+    def add_deepest_warning(self):
+        """Adds a manual that says "50 V": one warning at the head of the longest chain of unmarked fragments.
+
+        Returns their names. The first is the warning's, and the manual's too.
+        """
+        names = [f"link-{at}" for at in range(MAX_FRAGMENTS)]
+        self.add_manual(names[0], chain(names, "50 V"), marks_all=False)
+        return names
+
 
 def include(name):
     return "{{" + name + "}}"
+
+
+def chain(names, last_text, words=""):
+    """The texts of fragments that each have these words and then include the next."""
+    return {outer: words + include(inner) for outer, inner in zip(names, names[1:])} | {names[-1]: last_text}
 
 
 def publish(manual):

@@ -3,7 +3,7 @@
 from concurrent.futures import ThreadPoolExecutor
 
 from driver import (
-    ADMIN, MAX_FRAGMENTS, MAX_MANUAL_BYTES, MAX_REVISION_BYTES, call, include, publish, refusal, run,
+    ADMIN, MAX_FRAGMENTS, MAX_MANUAL_BYTES, MAX_REVISION_BYTES, call, chain, include, publish, refusal, run,
 )
 
 
@@ -21,8 +21,7 @@ def deepest(team):
     """One chain that has the most fragments, with the longest names, and nearly the most bytes."""
     names, words = [f"{at:064}" for at in range(MAX_FRAGMENTS)], "x" * 732
     root, last = names[0], names[-1]
-    chain = {outer: words + include(inner) for outer, inner in zip(names, names[1:])}
-    team.add_manual(root, chain | {last: "Hot!"})
+    team.add_manual(root, chain(names, "Hot!", words))
     assert not any(call(ADMIN, "GET", f"/manuals/{root}/problems").values())
     published = publish_while_others_write(team, root)
     assert published["text"] == words * (MAX_FRAGMENTS - 1) + "Hot!"

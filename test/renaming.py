@@ -6,7 +6,7 @@ from driver import ADMIN, call, run, send
 
 
 def crowd(team, role, size):
-    return [team.add_person(role, f"{role}-{at}")[0] for at in range(size)]
+    return [team.add_person(f"{role}-{at}", [role])[0] for at in range(size)]
 
 
 def contested_names(team):

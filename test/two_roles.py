@@ -6,29 +6,15 @@ from concurrent.futures import ThreadPoolExecutor
 from contextlib import nullcontext
 from threading import Lock
 
-from driver import ADMIN, call, include, promptly, run, send
-
-DATES = {"periods": [{"first_day": "0001-01-01", "last_day": "9999-12-31"}]}
-
-
-def add_approving_admin(team, name, roles=("reviewer", "admin")):
-    token, account = team.add_person("admin", name)
-    call(ADMIN, "PUT", f"/accounts/{account}/roles", {"roles": roles})
-    call(ADMIN, "PUT", f"/accounts/{account}/authorization", DATES, 204)
-    return token, account
-
-
-def add_approved(team, approver, name, text, is_warning):
-    call(team.writer, "POST", "/fragments", {"name": name, "is_warning": is_warning, "text": text}, 201)
-    call(approver, "POST", f"/fragments/{name}/revisions/1/approvals", None, 201)
+from driver import ADMIN, all_items, call, include, period_until, promptly, run, send
 
 
 def publish_together(team, admins):
     """Each has approved one of the warnings, which all of the manuals include."""
     warnings = [f"hot-{at}" for at in range(len(admins))]
     for admin, name in zip(admins, warnings):
-        add_approved(team, admin, name, "Hot", is_warning=True)
-    add_approved(team, admins[0], "root", "".join(map(include, warnings)), is_warning=False)
+        team.add_fragment(name, "Hot", approver=admin)
+    team.add_fragment("root", "".join(map(include, warnings)), is_warning=False, approver=admins[0])
     manuals = [f"m{at + 1}" for at in range(10 * len(admins))]
     for name in manuals:
         call(team.writer, "POST", "/manuals", {"name": name, "root": "root"}, 201)
@@ -42,12 +28,7 @@ def publish_together(team, admins):
 
 
 def published_numbers():
-    numbers, after = [], ""
-    while after is not None:
-        page = call(ADMIN, "GET", f"/manuals/m1/publications?after={after}")
-        numbers += [item["number"] for item in page["items"]]
-        after = page.get("next")
-    return numbers
+    return [item["number"] for item in all_items("/manuals/m1/publications")]
 
 
 def stop_busy_publisher(token, refusal, *removal):
@@ -73,10 +54,10 @@ def stop_busy_publisher(token, refusal, *removal):
 
 
 def two_roles(team):
-    admins = [add_approving_admin(team, f"both-{at}")[0] for at in range(8)]
+    admins = [team.add_person(f"both-{at}", ["reviewer", "admin"])[0] for at in range(8)]
     publish_together(team, admins)
 
-    token, ninth = team.add_person("admin", "ninth")
+    token, ninth = team.add_person("ninth", ["admin"])
     stop_busy_publisher(token, 401, admins[0], "DELETE", f"/accounts/{ninth}/token", None, 204)
     token = call(ADMIN, "POST", f"/accounts/{ninth}/token", None, 201)["token"]
     stop_busy_publisher(token, 403, admins[0], "PUT", f"/accounts/{ninth}/roles", {"roles": []})
@@ -88,11 +69,12 @@ def every_role(team):
     A deadlock may take three requests or more, where src/races.tests only tries pairs.
     """
     roles = ["writer", "reviewer", "admin"]
-    people = [add_approving_admin(team, f"all-{at}", roles) for at in range(6)]
+    people = [team.add_person(f"all-{at}", roles) for at in range(6)]
     tokens = {account: token for token, account in people}
     for account, token in tokens.items():
-        add_approved(team, token, f"part-{account}", "Hot", is_warning=True)
-    add_approved(team, people[0][0], "whole", "".join(include(f"part-{at}") for at in tokens), is_warning=False)
+        team.add_fragment(f"part-{account}", "Hot", approver=token)
+    whole = "".join(include(f"part-{account}") for account in tokens)
+    team.add_fragment("whole", whole, is_warning=False, approver=people[0][0])
     for account in tokens:
         call(team.writer, "POST", "/manuals", {"name": f"of-{account}", "root": "whole"}, 201)
 
@@ -103,7 +85,7 @@ def every_role(team):
         me, other = draw.choice(list(tokens)), draw.choice(list(tokens))
         method, path, body = draw.choice([("POST", f"/manuals/of-{other}/publications", None)] * 5 + [
             ("PUT", f"/accounts/{other}/roles", {"roles": roles}),
-            ("PUT", f"/accounts/{other}/authorization", {"periods": DATES["periods"] * 3}),
+            ("PUT", f"/accounts/{other}/authorization", {"periods": [period_until()] * 3}),
             ("POST", f"/accounts/{other}/token", None),
             ("POST", f"/fragments/part-{other}/revisions", {"text": "Hotter"}),
             ("PUT", f"/manuals/of-{other}/name", {"name": f"away-{other}"}),
