@@ -1,6 +1,5 @@
 import keys
-import tasks
-import server/scenarios { anonymous, wait }
+import server/scenarios { anonymous }
 import server/two_worlds
 import ./team { add_person, admin, error_of, publish, test_keys, with_server, with_token }
 
@@ -34,22 +33,6 @@ test "a token works until it's replaced or revoked" {
     expect renewed.get("/accounts").status() == 401
     for other in [al, bo] { expect other.client.get("/accounts").status() == 200 }
     expect admin().post("/accounts/99/token", "").status() == 404
-  })
-}
-
-test "an administrator can't outlast their token by asking slowly for a new one" {
-  with_server(() => {
-    eve = add_person("eve", [:admin])
-    path = "/accounts/{eve.id}/token"
-    (renewal, _) = tasks.all(
-      () => eve.client.with_slow_body(2s).post(path, `{      }`),
-      () => {
-        wait(1s)
-        expect admin().delete(path).status() == 204
-      },
-    )
-
-    expect renewal.status() == 401
   })
 }
 

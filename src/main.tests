@@ -1,22 +1,14 @@
-// Tests of the whole service: who may call what, requests that race, and faults.
-import tasks
+// Tests of the whole service: who may call what, and faults.
 import server/access_test { Customer }
 import server/scenarios
 import server/test_db
 import ./team {
-  Person, add_manual, add_person, add_reviewer, admin, approve, publish, revise, test_keys,
+  add_manual, add_person, add_ready_manual, add_reviewer, admin, approve, revise, test_keys,
   with_server, write_fragment,
 }
 
 with scenarios
 with Keys, KeyChecks = test_keys()
-
-// Adds a manual that's ready to publish, and is one warning with the same name.
-fn add_ready_manual(name: Str, writer: Person, reviewer: Person) {
-  write_fragment(writer, name, "Hot, says {name}.", is_warning: true)
-  approve(reviewer, name, 1)
-  add_manual(writer, name, name)
-}
 
 fn set_up_team(name: Str) -> Customer {
   boss = add_person("{name} boss", [:admin])
@@ -75,53 +67,6 @@ fn set_up_team(name: Str) -> Customer {
 test "each route keeps to its role" {
   set_time_limit(5m)
   access_test.run(with_server, set_up_team, [:shared("/*")], read_rows: test_db.rows)
-}
-
-test "publications that race with each other and with a writer have only what was approved" {
-  with_server(() => {
-    ann = add_person("ann", [:writer])
-    add_ready_manual("kettle", ann, add_reviewer("rex"))
-    path = "/manuals/kettle/publications"
-    expect tasks.map_index(3, _ => publish("kettle").int_at("number")).sorted() == [1, 2, 3]
-
-    writer_turn = each(0..3)
-    replies = tasks.map_index(3, turn => {
-      if turn != writer_turn { return publish("kettle") }
-      ann.client.post("/fragments/kettle/revisions", `{"text":"Unreviewed."}`)
-    })
-
-    expect replies[writer_turn].status() == 201
-    expect replies.all(reply => reply.status() == 201 or reply.text_at("code") == "unpublishable")
-
-    published = 3 + replies.count(reply => reply.status() == 201) - 1
-    expect admin().get(path).int_at("items.size") == published
-    for number in 1..=published {
-      expect admin().get("{path}/{number}/text").body == "Hot, says kettle."
-    }
-  })
-}
-
-test "a publication that races with the end of an authorization is whole, or is refused" {
-  with_server(() => {
-    rex = add_reviewer("rex")
-    add_ready_manual("kettle", add_person("ann", [:writer]), rex)
-    (what, body) = each(("roles", `{"roles":[]}`), ("authorization", `{"periods":[]}`))
-    (path, ending_turn) = ("/manuals/kettle/publications", each(0..3))
-    var replies = tasks.map_index(3, turn => {
-      if turn != ending_turn { return publish("kettle") }
-      admin().put("/accounts/{rex.id}/{what}", body)
-    })
-
-    expect replies.remove(ending_turn).status() == if what == "roles" { 200 } else { 204 }
-    expect replies.all(reply => reply.status() == 201 or reply.text_at("code") == "unpublishable")
-    expect publish("kettle").json_at("problems.unauthorized_warnings") == `["kettle"]`
-
-    published = replies.count(reply => reply.status() == 201)
-    expect admin().get(path).int_at("items.size") == published
-    for number in 1..=published {
-      expect admin().get("{path}/{number}").int_at("revisions.0.approved_by") == rex.id
-    }
-  })
 }
 
 test "whatever fails, a retry publishes once, and the publication is whole" {

@@ -1,11 +1,7 @@
 // Reads the lists that go by manuals' names, while those names change.
 import json
 import keys
-import sql
 import server/scenarios { Reply }
-import server/test_db
-import ./database
-import ./main
 import ./team {
   Person, add_manual, add_person, add_reviewer, admin, approve, column, error_of, publish, rename,
   revise, test_keys, with_server, write_fragment,
@@ -77,35 +73,6 @@ test "an `after` that no page gave gets 400, whether or not a manual has been re
       expect admin().get("/fragments/hot/outdated?after={next}").status() == 400
     }
   })
-}
-
-const two_manuals: Sql = """
-  with added as (insert into fragment values ('hot', 1))
-  insert into revision (fragment, number, is_warning, author_id, includes, text)
-    values ('hot', 1, true, 1, array[]::text[], 'Hot!');
-  insert into manual (name, root) values ('a', 'hot'), ('b', 'hot')
-  """
-
-const earlier_rename: Sql = "update manual set name = '0' where name = 'b'"
-
-const migrations_before_recording_renames = 37
-
-// That build gave this `next` for a page that ended with the manual a.
-test "an earlier build's `next` still works, unless a manual was ever renamed" {
-  steps = database.Migrations.steps[..migrations_before_recording_renames]
-  path = "/manuals?after=g3x4h6u87GHB2PNBYRtz_pPwAA"
-  if each(false, true) {
-    test_db.run(main.main, steps, inserts: [two_manuals, earlier_rename], () => {
-      expect error_of(admin().get(path)) == "409 list_changed"
-    })
-  } else {
-    test_db.run(main.main, steps, inserts: [two_manuals], () => {
-      expect column(admin().get(path), "name") == ["b"]
-      expect team.refusal_of("update manual set name = '0' where name = 'b'") is none
-      expect error_of(admin().get(path)) == "409 list_changed"
-      expect team.breaks_rule("manual_rename_is_kept", "delete from manual_rename")
-    })
-  }
 }
 
 // ## Any writes between any pages

@@ -6,8 +6,8 @@ import server/db
 import server/scenarios { Call, Reply, checkpoint, served_routes, wait }
 import server/test_db
 import ./team {
-  Person, Verdict, add_manual, add_person, add_reviewer, admin, approve, authorize, error_of, give,
-  publish, rename, revise, test_keys, with_server, write_fragment,
+  Person, Verdict, add_manual, add_person, add_ready_manual, add_reviewer, admin, approve,
+  authorize, error_of, give, publish, rename, revise, test_keys, with_server, write_fragment,
 }
 
 with scenarios
@@ -153,6 +153,22 @@ test "nothing is saved for a caller after they've lost the access that it needs"
   })
 }
 
+test "an administrator can't outlast their token by asking slowly for a new one" {
+  with_server(() => {
+    eve = add_person("eve", [:admin])
+    path = "/accounts/{eve.id}/token"
+    (renewal, _) = tasks.all(
+      () => eve.client.with_slow_body(2s).post(path, `{      }`),
+      () => {
+        wait(1s)
+        expect admin().delete(path).status() == 204
+      },
+    )
+
+    expect renewal.status() == 401
+  })
+}
+
 test "of two administrators who revoke each other's tokens at once, one keeps theirs" {
   with_server(() => {
     rivals = [add_person("eve", [:admin]), add_person("ada", [:admin])]
@@ -203,6 +219,53 @@ test "a verdict that's held up while the opposite one is given doesn't stand bes
 }
 
 // ## What a publication relies on
+
+test "publications that race with each other and with a writer have only what was approved" {
+  with_server(() => {
+    ann = add_person("ann", [:writer])
+    add_ready_manual("kettle", ann, add_reviewer("rex"))
+    path = "/manuals/kettle/publications"
+    expect tasks.map_index(3, _ => publish("kettle").int_at("number")).sorted() == [1, 2, 3]
+
+    writer_turn = each(0..3)
+    replies = tasks.map_index(3, turn => {
+      if turn != writer_turn { return publish("kettle") }
+      ann.client.post("/fragments/kettle/revisions", `{"text":"Unreviewed."}`)
+    })
+
+    expect replies[writer_turn].status() == 201
+    expect replies.all(reply => reply.status() == 201 or reply.text_at("code") == "unpublishable")
+
+    published = 3 + replies.count(reply => reply.status() == 201) - 1
+    expect admin().get(path).int_at("items.size") == published
+    for number in 1..=published {
+      expect admin().get("{path}/{number}/text").body == "Hot, says kettle."
+    }
+  })
+}
+
+test "a publication that races with the end of an authorization is whole, or is refused" {
+  with_server(() => {
+    rex = add_reviewer("rex")
+    add_ready_manual("kettle", add_person("ann", [:writer]), rex)
+    (what, body) = each(("roles", `{"roles":[]}`), ("authorization", `{"periods":[]}`))
+    (path, ending_turn) = ("/manuals/kettle/publications", each(0..3))
+    var replies = tasks.map_index(3, turn => {
+      if turn != ending_turn { return publish("kettle") }
+      admin().put("/accounts/{rex.id}/{what}", body)
+    })
+
+    expect replies.remove(ending_turn).status() == if what == "roles" { 200 } else { 204 }
+    expect replies.all(reply => reply.status() == 201 or reply.text_at("code") == "unpublishable")
+    expect publish("kettle").json_at("problems.unauthorized_warnings") == `["kettle"]`
+
+    published = replies.count(reply => reply.status() == 201)
+    expect admin().get(path).int_at("items.size") == published
+    for number in 1..=published {
+      expect admin().get("{path}/{number}").int_at("revisions.0.approved_by") == rex.id
+    }
+  })
+}
 
 test "a manual with the old warning isn't published after the search for it has found none" {
   with_server(() => {

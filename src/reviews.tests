@@ -4,7 +4,8 @@ import keys
 import server/scenarios { Reply }
 import ./team {
   Person, add_manual, add_person, add_reviewer, admin, approve, authorize, error_of, give, outdated,
-  publish, queue_of, reject, revise, test_keys, with_server, withdraw, write_fragment,
+  publish, published_text, queue_of, reject, revise, test_keys, with_server, withdraw,
+  write_fragment,
 }
 
 with scenarios
@@ -34,8 +35,7 @@ test "revisions in a drill's manual are queued, turned down and approved" {
 }
 
 fn is_published_as(number: Int, text: Str) -> Bool {
-  publish("drill").int_at("number") == number
-    and admin().get("/manuals/drill/publications/{number}/text").body == text
+  publish("drill").int_at("number") == number and published_text("drill", number) == text
 }
 
 fn Story.publish_first_edition(self) {

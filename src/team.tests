@@ -95,11 +95,47 @@ pub fn add_manual(writer: Person, name: Str, root: Str) {
   expect writer.client.post("/manuals", body).status() == 201
 }
 
+// Adds a manual that's ready to publish, and is one warning with the same name.
+pub fn add_ready_manual(name: Str, writer: Person, reviewer: Person) {
+  write_fragment(writer, name, "Hot, says {name}.", is_warning: true)
+  approve(reviewer, name, 1)
+  add_manual(writer, name, name)
+}
+
 pub fn rename(client: TestClient, name: Str, new_name: Str) -> Reply {
   client.put("/manuals/{name}/name", json.object().put("name", new_name).finish())
 }
 
 pub fn publish(manual: Str) -> Reply { admin().post("/manuals/{manual}/publications", "") }
+
+pub fn published_text(manual: Str, number: Int) -> Text {
+  admin().get("/manuals/{manual}/publications/{number}/text").body
+}
+
+// The last of a publication's revisions, as JSON. They're in order of name.
+pub fn last_revision(manual: Str, number: Int) -> Text {
+  shown = admin().get("/manuals/{manual}/publications/{number}")
+  shown.json_at("revisions.{shown.int_at("revisions.size") - 1}")
+}
+
+// A manual's problems, when none of its fragments is circular.
+pub fn problems_json(unauthorized: [Str], unapproved: [Str] = [], missing: [Str] = []) -> Text {
+  json.object()
+    .put("missing", missing)
+    .put("circular", List<Text>())
+    .put("unapproved", unapproved)
+    .put("unauthorized_warnings", unauthorized)
+    .finish()
+}
+
+// Tries to publish it. The same problems have to be shown beforehand, and in the refusal.
+pub fn is_refused(manual: Str, expected: Str) -> Bool {
+  (shown, refusal) = (admin().get("/manuals/{manual}/problems"), publish(manual))
+  refusal.status() == 409
+    and refusal.text_at("code") == "unpublishable"
+    and refusal.json_at("problems") == expected
+    and shown.body == expected
+}
 
 // ## Reading lists
 
