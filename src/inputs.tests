@@ -1,11 +1,11 @@
 // A request that says something which its route doesn't take is refused, and changes nothing.
 import keys
 import server/scenarios { Call, TestClient, anonymous, served_routes }
-import ./races { aim_write, saved_rows, set_up_colleagues, writes }
 import ./team {
   add_manual, add_person, add_reviewer, admin, publish, revise, test_keys, with_server,
   write_fragment,
 }
+import ./writes { aim_write, saved_rows, set_up_colleagues, writes }
 
 with scenarios
 with Keys, keys.KeyChecks = test_keys()
@@ -105,7 +105,7 @@ fn statuses_of(request: Call, client: TestClient) -> List<Int> {
 test "no write goes ahead with a body that says more than it takes, or that it can't read" {
   at = each(0..writes.size)
   with_server(() => {
-    [eve, ada] = set_up_colleagues() else panic("there are two")
+    (eve, ada) = set_up_colleagues()
     (sound, roleless) = (aim_write(at, eve, ada), add_person("cy", []))
     members = sound.body[1..sound.body.size - 1].trim()
     more = if members.is_empty() { `"undo":true` } else { members + `,"undo":true` }
@@ -168,7 +168,7 @@ fn expect_no_option_ignored(sound: Call) {
 test "no write goes ahead with an option" {
   at = each(0..writes.size)
   with_server(() => {
-    [eve, ada] = set_up_colleagues() else panic("there are two")
+    (eve, ada) = set_up_colleagues()
     (sound, roleless) = (aim_write(at, eve, ada), add_person("cy", []))
     before = saved_rows()
     expect_no_option_ignored(sound)
@@ -181,7 +181,7 @@ test "no write goes ahead with an option" {
 // This finds each route by itself, including any that are added later.
 test "no read ignores an option, and every list takes those for paging" {
   with_server(() => {
-    [eve, _] = set_up_colleagues() else panic("there are two")
+    (eve, _) = set_up_colleagues()
     expect publish("hot").status() == 201
     for (method, pattern) in served_routes() {
       if method != "GET" or pattern == "/healthz" { continue }

@@ -1,21 +1,27 @@
-// Holds a request up while something that it relies on is taken away. Once that has been answered,
-// people act on it, so the request mustn't save anything afterward.
+// Requests that overlap. Most tests here hold one up while something that it relies on is taken
+// away. Once that has been answered, people act on it, so the request mustn't save anything
+// afterward.
 import keys
 import tasks
 import server/db
-import server/scenarios { Call, Reply, checkpoint, served_routes, wait }
+import server/scenarios { Call, Reply, TestClient, checkpoint, wait }
 import server/test_db
 import ./team {
   Person, Verdict, add_manual, add_person, add_ready_manual, add_reviewer, admin, approve,
   authorize, error_of, give, publish, rename, revise, test_keys, with_server, write_fragment,
 }
+import ./writes { add_colleague, aim_write, saved_rows, set_up_colleagues, slow_no_body, writes }
 
 with scenarios
 with Keys, keys.KeyChecks = test_keys()
 
+// ## Holding a request up
+
 // A request waits for its own body, after the handler's checks, after its first write, or after the
 // database's checks.
 type Pause = before_it_begins | before_it_saves | while_it_saves | before_it_commits
+
+const database_pauses: List<Pause> = [:before_it_saves, :while_it_saves, :before_it_commits]
 
 // The next transaction that writes to any table waits at that point. Later ones don't.
 fn hold_up_next_write(pause: Pause, time: Duration) {
@@ -48,20 +54,11 @@ fn hold_up_next_write(pause: Pause, time: Duration) {
   }
 }
 
-pub fn saved_rows() -> List<List<Text?>> {
-  test_db.rows("""
-    select t::text from account t union all select t::text from authorized_period t
-    union all select t::text from revision t union all select t::text from approval t
-    union all select t::text from turndown t
-    union all select t::text from manual t union all select t::text from publication t order by 1
-    """)
-}
-
-// Returns the request's reply. The pause is under 3 s, after which the server library would
-// sign the caller in again.
-fn race(request: Call, pause: Pause, take_away: concurrent fn()) -> Reply {
+// Runs `meanwhile` while the request is held up, and returns the request's reply and its result.
+// The pause is under 3 s, after which the server library would sign the caller in again.
+fn overlap<T>(request: Call, pause: Pause, meanwhile: concurrent fn() -> T) -> (Reply, T) {
   send_duration = if pause == :before_it_begins { 2s } else { 0s }
-  (reply, _, rows_when_answered) = tasks.all(
+  (reply, _, result) = tasks.all(
     () => {
       wait(100ms)
       sent_at = Clock.monotonic()
@@ -72,40 +69,25 @@ fn race(request: Call, pause: Pause, take_away: concurrent fn()) -> Reply {
     () => if pause != :before_it_begins { hold_up_next_write(pause, 2s) },
     () => {
       wait(1s)
-      take_away()
-      saved_rows()
+      meanwhile()
     },
   )
+
+  (reply, result)
+}
+
+// Like `overlap`, and expects that nothing is saved once `take_away` has been answered.
+fn race(request: Call, pause: Pause, take_away: concurrent fn()) -> Reply {
+  (reply, rows_when_answered) = overlap(request, pause, () => {
+    take_away()
+    saved_rows()
+  })
 
   expect saved_rows() == rows_when_answered
   reply
 }
 
 // ## The caller's own access
-
-// Each route that writes, with a request that works for someone who holds every role.
-pub const writes: List<(Text, Text, Text)> = [
-  ("POST", "/accounts", `{"name":"bo","roles":["admin"]}`),
-  ("PUT", "/accounts/:id/roles", `{"roles":["admin"]}`),
-  ("POST", "/accounts/:id/token", `{      }`),
-  ("DELETE", "/accounts/:id/token", `{      }`),
-  ("PUT", "/accounts/:id/authorization", `{"periods":[]}`),
-  ("POST", "/fragments", `{"name":"cold","is_warning":false,"text":"Cold."}`),
-  ("POST", "/fragments/:name/revisions", `{"text":"Hotter!"}`),
-  ("POST", "/fragments/:name/revisions/:number/approvals", `{      }`),
-  ("POST", "/fragments/:name/revisions/:number/rejection", `{"reason":"Wrong."}`),
-  ("POST", "/fragments/:name/revisions/:number/withdrawal", `{      }`),
-  ("POST", "/manuals", `{"name":"iron","root":"hot"}`),
-  ("PUT", "/manuals/:name/name", `{"name":"iron"}`),
-  ("POST", "/manuals/:name/publications", `{      }`),
-]
-
-test "every route that writes is raced" {
-  with_server(() => {
-    expect Set.of(served_routes().filter(((method, _)) => method != "GET"))
-      == Set.of(writes.map(((method, pattern, _)) => (copy method, copy pattern)))
-  })
-}
 
 type Loss = token_revoked | token_replaced | roles | dates
 
@@ -121,29 +103,18 @@ fn inflict(loss: Loss, person: Person) {
 
 test "nothing is saved for a caller after they've lost the access that it needs" {
   set_time_limit(5m)
-  (method, pattern, body) = writes[each(0..writes.size)]
-  (loss, pause) = (each(Loss.all), each(Pause.all))
+  (at, loss, pause) = (each(0..writes.size), each(Loss.all), each(Pause.all))
+  (_, pattern, _) = writes[at]
   is_review = pattern.ends_with("/approvals") or pattern.ends_with("/rejection")
   if loss == :dates and not is_review { return }  // Nothing else needs them.
 
   with_server(() => {
-    (ann, rex) = (add_person("ann", [:writer]), add_reviewer("rex"))
-    write_fragment(ann, "hot", "Hot!", is_warning: true)
-    approve(rex, "hot", 1)
-    add_manual(ann, "hot", "hot")
-    eve = add_person("eve", [:writer, :reviewer, :admin])
-    authorize(eve, "2027-01-01", "2027-12-31")
+    (_, ada) = set_up_colleagues()
 
-    // Only a revision without an approval can be turned down.
-    turns_down = pattern.ends_with("/rejection") or pattern.ends_with("/withdrawal")
-    if turns_down {
-      revise(if is_review { ann } else { eve }, "hot", "Cold!")
-    }
-
-    number = if turns_down { "2" } else { "1" }
-
-    path = pattern.replace(":id", "{rex.id}").replace(":name", "hot").replace(":number", number)
-    reply = race(eve.client.new_request(method, path, body), pause, () => inflict(loss, eve))
+    // The caller has approved nothing, or publishing would also lock their account as an
+    // approver's.
+    caller = add_colleague("cy")
+    reply = race(aim_write(at, caller, ada), pause, () => inflict(loss, caller))
     expect match (pause, loss) {
       (:before_it_saves | :while_it_saves | :before_it_commits, _) =>
         reply.status() is 200 | 201 | 204
@@ -158,7 +129,7 @@ test "an administrator can't outlast their token by asking slowly for a new one"
     eve = add_person("eve", [:admin])
     path = "/accounts/{eve.id}/token"
     (renewal, _) = tasks.all(
-      () => eve.client.with_slow_body(2s).post(path, `{      }`),
+      () => eve.client.with_slow_body(2s).post(path, slow_no_body),
       () => {
         wait(1s)
         expect admin().delete(path).status() == 204
@@ -188,23 +159,15 @@ test "of two administrators who revoke each other's tokens at once, one keeps th
 test "a verdict that's held up while the opposite one is given doesn't stand beside it" {
   turning_down: Verdict = each(:rejection, :withdrawal)
   (slow, quick) = each((Verdict.approvals, turning_down), (turning_down, Verdict.approvals))
-  pause: Pause = each(:before_it_saves, :while_it_saves, :before_it_commits)
+  pause = each(database_pauses)
   with_server(() => {
     // By verdict.
     people = [add_reviewer("rex"), add_reviewer("sue"), add_person("ann", [:writer])]
     write_fragment(people[2], "hot", "Hot!")
-    (_, slow_reply, quick_reply) = tasks.all(
-      () => hold_up_next_write(pause, 2s),
-      () => {
-        wait(100ms)
-        give(people[Int(slow)], slow, "hot", 1)
-      },
-      () => {
-        wait(1s)
-        give(people[Int(quick)], quick, "hot", 1)
-      },
-    )
-
+    path = "/fragments/hot/revisions/1/{slow}"
+    request = people[Int(slow)].client.new_request("POST", path, slow.body)
+    (slow_reply, quick_reply) =
+      overlap(request, pause, () => give(people[Int(quick)], quick, "hot", 1))
     expect [slow_reply.status(), quick_reply.status()].sorted() == [201, 409]
     (winner, refusal) = if slow_reply.status() == 201 {
       (slow, quick_reply)
@@ -219,6 +182,10 @@ test "a verdict that's held up while the opposite one is given doesn't stand bes
 }
 
 // ## What a publication relies on
+
+fn ask_to_publish(client: TestClient) -> Call {
+  client.new_request("POST", "/manuals/kettle/publications", slow_no_body)
+}
 
 test "publications that race with each other and with a writer have only what was approved" {
   with_server(() => {
@@ -274,19 +241,10 @@ test "a manual with the old warning isn't published after the search for it has 
     approve(rex, "hot", 1)
     add_manual(ann, "kettle", "hot")
 
-    publishing = admin().new_request("POST", "/manuals/kettle/publications", "")
-    (_, _, found) = tasks.all(
-      () => hold_up_next_write(:before_it_saves, 2s),
-      () => {
-        wait(100ms)
-        publishing.send()
-      },
-      () => {
-        wait(1s)
-        revise(ann, "hot", "Scalding!")
-        ann.client.get("/fragments/hot/outdated").body
-      },
-    )
+    (_, found) = overlap(ask_to_publish(admin()), :before_it_saves, () => {
+      revise(ann, "hot", "Scalding!")
+      ann.client.get("/fragments/hot/outdated").body
+    })
 
     expect ann.client.get("/fragments/hot/outdated").body == found
   })
@@ -326,8 +284,7 @@ test "no publication appears after a change that would have had it refused" {
 
     // Another administrator publishes, since one account's writes take turns.
     boss = add_person("boss", [:admin])
-    publishing = boss.client.new_request("POST", "/manuals/kettle/publications", `{      }`)
-    reply = race(publishing, pause, () => match upset {
+    reply = race(ask_to_publish(boss.client), pause, () => match upset {
       :new_revision(name) => revise(ann, name, "Changed.")
       :approver_loses(_, loss) => inflict(loss, rex)
     })
@@ -342,23 +299,6 @@ test "no publication appears after a change that would have had it refused" {
 
 // ## Renaming
 
-// Sends the quick request while the slow one is held up, and returns their replies in that order.
-fn overlap(quick: Call, slow: Call, pause: Pause) -> (Reply, Reply) {
-  (_, slow_reply, quick_reply) = tasks.all(
-    () => hold_up_next_write(pause, 2s),
-    () => {
-      wait(100ms)
-      slow.send()
-    },
-    () => {
-      wait(1s)
-      quick.send()
-    },
-  )
-
-  (quick_reply, slow_reply)
-}
-
 // Asks for the name "boiler", for that manual or else for a new one.
 fn ask_for_boiler(writer: Person, manual: Str?) -> Call {
   name = manual
@@ -370,14 +310,15 @@ test "of two requests for one name, or to rename one manual, just one succeeds" 
   set_time_limit(5m)
   manuals: List<Str?> = ["kettle", "pot", none]
   (quick, slow) = (each(manuals), each(manuals))
-  pause: Pause = each(:before_it_saves, :while_it_saves, :before_it_commits)
+  pause = each(database_pauses)
   with_server(() => {
     (ann, bo) = (add_person("ann", [:writer]), add_person("bo", [:writer]))
     write_fragment(ann, "hot", "Hot!")
     for name in ["kettle", "pot"] { add_manual(ann, name, "hot") }
 
-    (first, second) = overlap(ask_for_boiler(ann, quick), ask_for_boiler(bo, slow), pause)
-    (winner, loser) = if pause == :before_it_saves { (first, second) } else { (second, first) }
+    (held, passing) =
+      overlap(ask_for_boiler(bo, slow), pause, () => ask_for_boiler(ann, quick).send())
+    (winner, loser) = if pause == :before_it_saves { (passing, held) } else { (held, passing) }
     expect admin().get("/manuals/boiler").body == winner.body
     if quick == slow and quick is not none {
       expect loser.status() == 404
@@ -403,8 +344,7 @@ test "a publication that's held up while its manual is renamed comes first, or i
   pause = each(Pause.all)
   with_server(() => {
     rex = set_up_renamer()
-    publishing = admin().new_request("POST", "/manuals/kettle/publications", `{      }`)
-    reply = race(publishing, pause, () => {
+    reply = race(ask_to_publish(admin()), pause, () => {
       expect rename(rex.client, "kettle", "boiler").status() == 200
     })
 
@@ -415,11 +355,10 @@ test "a publication that's held up while its manual is renamed comes first, or i
 }
 
 test "a rename that's held up while its manual is published leaves no gap or repeat" {
-  pause: Pause = each(:before_it_saves, :while_it_saves, :before_it_commits)
+  pause = each(database_pauses)
   with_server(() => {
     renaming = ask_for_boiler(set_up_renamer(), "kettle")
-    publishing = admin().new_request("POST", "/manuals/kettle/publications", "")
-    (published, renamed) = overlap(publishing, renaming, pause)
+    (renamed, published) = overlap(renaming, pause, () => publish("kettle"))
     next_number = publish("boiler").int_at("number")
     expect renamed.status() == 200
     expect (published.status(), next_number)
@@ -431,9 +370,8 @@ test "a publication that's held up doesn't take the number of one under the manu
   pause = each(Pause.all)
   with_server(() => {
     (rex, boss) = (set_up_renamer(), add_person("boss", [:admin]))
-    publishing = admin().new_request("POST", "/manuals/kettle/publications", `{      }`)
     comes_first = pause == :before_it_commits
-    reply = race(publishing, pause, () => {
+    reply = race(ask_to_publish(admin()), pause, () => {
       expect rename(rex.client, "kettle", "boiler").status() == 200
       expect boss.client.post("/manuals/boiler/publications", "").int_at("number")
         == if comes_first { 3 } else { 2 }
@@ -445,16 +383,12 @@ test "a publication that's held up doesn't take the number of one under the manu
 
 // Two administrators, since one account's writes take turns.
 test "a publication that's held up while another is made doesn't take its number" {
-  pause: Pause = each(:before_it_saves, :while_it_saves, :before_it_commits)
+  pause = each(database_pauses)
   with_server(() => {
     _ = set_up_renamer()
-    path = "/manuals/kettle/publications"
-    (quick, slow) = overlap(
-      add_person("boss", [:admin]).client.new_request("POST", path, ""),
-      admin().new_request("POST", path, ""),
-      pause,
-    )
-
+    boss = add_person("boss", [:admin])
+    (slow, quick) =
+      overlap(ask_to_publish(admin()), pause, () => ask_to_publish(boss.client).send())
     expect (quick.status(), slow.status()) == (201, 201)
     expect (quick.int_at("number"), slow.int_at("number"))
       == if pause == :before_it_saves { (2, 3) } else { (3, 2) }
@@ -462,32 +396,6 @@ test "a publication that's held up while another is made doesn't take its number
 }
 
 // ## Deadlocks
-
-// Two people who hold every role. Each alone has approved one part of the manual "hot", which is a
-// warning, and each has a pending fragment that's named after them.
-pub fn set_up_colleagues() -> List<Person> {
-  (ann, names) = (add_person("ann", [:writer]), ["eve", "ada"])
-  colleagues = List.filled_by(2, at => add_person(names[at], [:writer, :reviewer, :admin]))
-  write_fragment(ann, "hot", `Hot! {{degrees}}`, is_warning: true)
-  write_fragment(ann, "degrees", "90")
-  for at, person in colleagues {
-    authorize(person, "2027-01-01", "2027-12-31")
-    approve(person, ["hot", "degrees"][at], 1)
-    write_fragment(person, "pending-{person.id}", "Pending.")
-  }
-
-  add_manual(ann, "hot", "hot")
-  colleagues
-}
-
-// The write is aimed at the other person, or at the manual, wherever that can succeed.
-pub fn aim_write(at: Size, caller: Person, other: Person) -> Call {
-  (method, pattern, body) = writes[at]
-  author = if pattern.ends_with("/withdrawal") { caller } else { other }
-  name = if pattern.contains(":number") { "pending-{author.id}" } else { "hot" }
-  path = pattern.replace(":id", "{other.id}").replace(":name", name).replace(":number", "1")
-  caller.client.new_request(method, path, body)
-}
 
 // Only publishing and changing an account lock what belongs to someone else's account.
 test "no write deadlocks with publishing, and no two changes to accounts do" {
@@ -499,12 +407,12 @@ test "no write deadlocks with publishing, and no two changes to accounts do" {
     return
   }
 
-  pause: Pause = each(:before_it_saves, :while_it_saves, :before_it_commits)
+  pause = each(database_pauses)
   with_server(() => {
-    [eve, ada] = set_up_colleagues() else panic("there are two")
+    (eve, ada) = set_up_colleagues()
     since = checkpoint()
-    (quick_reply, slow_reply) =
-      overlap(aim_write(quick, ada, eve), aim_write(slow, eve, ada), pause)
+    (slow_reply, quick_reply) =
+      overlap(aim_write(slow, eve, ada), pause, () => aim_write(quick, ada, eve).send())
     expect not since.was_logged("40P01")
     expect min(quick_reply.status(), slow_reply.status()) is 200 | 201 | 204
     expect max(quick_reply.status(), slow_reply.status()) < 500
