@@ -124,6 +124,21 @@ test "nothing is saved for a caller after they've lost the access that it needs"
   })
 }
 
+// Taking turns isn't enough here, since the write's transaction began before its wait.
+test "a write that queues behind the loss of its access is refused" {
+  (what, body, code) = each(
+    ("roles", `{"roles":[]}`, "wrong_role"),
+    ("authorization", `{"periods":[]}`, "not_authorized"),
+  )
+  with_server(() => {
+    rex = add_reviewer("rex")
+    write_fragment(add_person("ann", [:writer]), "hot", "Hot!")
+    taking_away = admin().new_request("PUT", "/accounts/{rex.id}/{what}", body)
+    (_, reply) = overlap(taking_away, :before_it_commits, () => give(rex, :approvals, "hot", 1))
+    expect error_of(reply) == "403 {code}"
+  })
+}
+
 test "an administrator can't outlast their token by asking slowly for a new one" {
   with_server(() => {
     eve = add_person("eve", [:admin])
